@@ -1,0 +1,21 @@
+# Notes
+
+## Open questions about the spec
+- **Do kinds limit what goes where?** The spec speaks of objects, trays, crates and rooms, but if
+  each only fitted in the next, no container could ever end up inside itself. So items have no
+  kinds, and any item may hold any other.
+- **What about a move that already makes a loop on the device that records it?** The spec says that
+  such a move is "skipped but remembered", with no exception. So it's confirmed as skipped and not
+  refused, and it can take effect later, if an older move arrives that clears the way.
+- **Where does an item start?** The spec has no catalogue. An item exists once a move names it, and
+  it stands at the top level, as a room does, until a move puts it inside something.
+
+## Rules that must always hold
+1. Once all messages get through, every device shows the same arrangement.
+2. Every item is in exactly one place, and no container is inside itself, however indirectly.
+3. What a device shows is what its moves give when they're made in timestamp order, whatever order
+   they arrived in.
+4. A move is skipped only if it would put a container inside itself. It's remembered, and judged
+   afresh on every replay.
+5. A move that was confirmed to me stays in the history, even if my device crashes.
+6. A repeated message changes nothing.
