@@ -1,0 +1,184 @@
+// The moves that a node knows, in timestamp order, and the arrangement that they give.
+import ./arrangement { Arrangement, Item, Layout, Place, is_within, moved }
+import ./moves { Move, Stamp }
+
+// What came of a move when it was last replayed. `from` is where an undo puts the item back.
+pub type Outcome = applied(from: Place) | skipped
+
+pub type History {
+  pub readonly moves: List<Move>,
+  pub readonly outcomes: List<Outcome>,  // There's one for each move.
+  pub readonly arrangement: Arrangement,
+}
+  claim in_order(@moves)
+  // The arrangement depends on the moves alone, and not on when they arrived.
+  claim @arrangement.layout() == replayed(@moves)
+  // Each outcome is a judgment against all the older moves that are known now.
+  claim @outcomes.size == @moves.size
+  claim every i in 0..@moves.size { is_judged(@outcomes[i], replayed(@moves[..i]), @moves[i]) }
+
+pub fn History.new() -> History {
+  claim result.moves.is_empty()
+
+  History { moves: [], outcomes: [], arrangement: Arrangement.new() }
+}
+
+pub fn History.has(self, stamp: Stamp) -> Bool {
+  claim result == any move in @moves { move.stamp == stamp }
+
+  at = @moves.partition_point(move => move.stamp.is_before(stamp))
+  at < @moves.size and @moves[at].stamp == stamp
+}
+
+// Undoes every move that's later than the oldest arrival, and replays those along with the
+// arrivals, which may be in any order. A batch costs one replay, however many moves it has.
+pub fn History.merge(edit self, arrivals: [Move]) {
+  // No move is lost or made up, and each arrival is remembered, even if it's skipped.
+  claim every move in old @moves { @moves.has(move) }
+  claim every move in @moves { (old @moves).has(move) or arrivals.has(move) }
+  claim every arrival in arrivals {
+    any move in @moves { move.stamp == arrival.stamp }
+  }
+
+  // Repeats change nothing.
+  claim if arrivals.all(move => (old self).has(move.stamp)) { identical(self, old self) }
+
+  fresh = arrivals.filter(move => not @has(move.stamp))
+  oldest = fresh.min_by(move => order(move))?.stamp else return
+  undone = @undo_back_to(oldest)
+  @replay(undone + fresh)
+}
+
+// Returns the moves that it undid, oldest first.
+fn History.undo_back_to(edit self, stamp: Stamp) -> List<Move> {
+  claim old @moves == @moves + result
+  claim @ends_before(stamp)
+  claim every move in result { not move.stamp.is_before(stamp) }
+
+  var undone = List<Move>()
+  while not @ends_before(stamp) {
+    invariant old @moves == @moves + undone.reversed()
+    invariant every move in undone { not move.stamp.is_before(stamp) }
+
+    undone.push(@undo_last())
+  }
+
+  undone.reverse()
+  undone
+}
+
+fn History.replay(edit self, take pending: List<Move>) {
+  proved require every move in pending { @ends_before(move.stamp) }
+  claim (old @moves).is_prefix_of(@moves)
+  claim every move in @moves { (old @moves).has(move) or (old pending).has(move) }
+  claim every wanted in old pending {
+    any move in @moves { move.stamp == wanted.stamp }
+  }
+
+  pending.sort_by(move => order(move))
+  for at, move in pending {
+    invariant (old @moves).is_prefix_of(@moves)
+    invariant every held in @moves { (old @moves).has(held) or pending[..at].has(held) }
+    invariant every wanted in pending[..at] {
+      any held in @moves { held.stamp == wanted.stamp }
+    }
+
+    // This is only false for a move that's in the batch twice.
+    if @ends_before(move.stamp) { @apply(move) }
+  }
+}
+
+fn order(move: Move) -> (Int, Int) { (move.stamp.counter, move.stamp.node) }
+
+fn History.ends_before(self, stamp: Stamp) -> Bool {
+  claim result == every move in @moves { move.stamp.is_before(stamp) }
+
+  @moves.last() is not some(last) or last.stamp.is_before(stamp)
+}
+
+fn History.apply(edit self, take move: Move) {
+  proved require @ends_before(move.stamp)
+  claim @moves == old @moves + [old move]
+
+  proof arrangement.same_within(@arrangement.layout(), replayed(@moves), move.place, move.item)
+  if @arrangement.would_loop(move.item, move.place) {
+    @outcomes.push(:skipped)
+  } else {
+    @outcomes.push(:applied(from: @arrangement.place_of(move.item)))
+    @arrangement.put(move.item, move.place)
+  }
+
+  @moves.push(move)
+}
+
+fn History.undo_last(edit self) -> Move {
+  require not @moves.is_empty()
+  claim old @moves == @moves + [result]
+
+  move = @moves.remove(@moves.size - 1)
+  outcome = @outcomes.remove(@outcomes.size - 1)
+  if outcome is :applied(from) { @arrangement.put(move.item, from) }
+  move
+}
+
+// The terms that claims use.
+
+// Oldest first, with no stamp twice.
+pub spec fn in_order(moves: [Move]) -> Bool {
+  every j in 0..moves.size {
+    every i in 0..j { moves[i].stamp.is_before(moves[j].stamp) }
+  }
+}
+
+// Makes each move in turn, apart from those that would put a container inside itself.
+pub spec fn replayed(moves: [Move]) -> Layout {
+  last = moves.last() else return SpecMap<Item, Item>()
+  before = replayed(moves[..moves.size - 1])
+  if is_within(before, last.place, last.item) {
+    before
+  } else {
+    moved(before, last.item, last.place)
+  }
+}
+
+pub spec fn is_judged(outcome: Outcome, before: Layout, move: Move) -> Bool {
+  match outcome {
+    :skipped => is_within(before, move.place, move.item)
+    :applied(from) => not is_within(before, move.place, move.item) and from == before.get(move.item)
+  }
+}
+
+// Rule 1: two nodes that know the same moves show the same arrangement, and skip the same moves.
+pub proof fn same_moves_same_arrangement(a: History, b: History) {
+  require every move in a.moves { b.moves.has(move) }
+  require every move in b.moves { a.moves.has(move) }
+  claim a.moves == b.moves
+  claim every item: Item { a.arrangement.place_of(item) == b.arrangement.place_of(item) }
+  claim every i in 0..a.moves.size { a.outcomes[i] == b.outcomes[i] }
+
+  same_members_sorted(a.moves, b.moves, (x, y) => x.stamp.is_before(y.stamp))
+}
+
+// Rule 2: every item can be reached from the top level, and none is inside itself.
+pub proof fn nothing_is_inside_itself(history: History, item: Item) {
+  claim arrangement.reaches_top(history.arrangement.layout(), item)
+  claim not is_within(history.arrangement.layout(), history.arrangement.place_of(item), item)
+
+  replayed_is_tree(history.moves)
+  arrangement.same_within(history.arrangement.layout(), replayed(history.moves), item, item)
+  arrangement.top_means_no_loop(history.arrangement.layout(), item)
+}
+
+proof fn replayed_is_tree(moves: [Move]) {
+  claim arrangement.is_tree(replayed(moves))
+
+  if moves.last() is some(last) {
+    earlier = moves[..moves.size - 1]
+    replayed_is_tree(earlier)
+    if not is_within(replayed(earlier), last.place, last.item) {
+      arrangement.move_keeps_tree(replayed(earlier), last.item, last.place)
+    }
+  } else {
+    arrangement.empty_is_tree()
+  }
+}
