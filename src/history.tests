@@ -1,5 +1,5 @@
 fn move_at(counter: Int, node: Size, item: Str, place: Place) -> Move {
-  Move { stamp: Stamp { counter, node }, item, place }
+  Move { stamp: Stamp { counter, node }, serial: 0, item, place }  // A history ignores the serial.
 }
 
 fn merged_one_by_one(arrivals: [Move]) -> History {

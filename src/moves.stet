@@ -11,7 +11,13 @@ pub fn Stamp.is_before(self, other: Stamp) -> Bool {
   @counter < other.counter or (@counter == other.counter and @node < other.node)
 }
 
-pub data Move { stamp: Stamp, item: Item, place: Place }
+pub data Move {
+  stamp: Stamp,
+  // How many moves the same node made before this one. Counters jump, so they can't show a gap.
+  serial: Size,
+  item: Item,
+  place: Place,
+}
 
 test "the counter orders stamps, and the node breaks a tie" {
   expect Stamp { counter: 1, node: 9 }.is_before(Stamp { counter: 2, node: 0 })

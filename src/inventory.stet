@@ -1,0 +1,100 @@
+// A node's moves, filed by author and serial, so that it can tell cheaply what a peer is missing.
+import ./moves { Move, NodeId }
+
+// For each author, how many of its first moves a node has with no gap. One that's left out has 0.
+pub type Summary = Map<NodeId, Size>
+
+// The moves of one author. They may arrive in any order, so there can be gaps.
+type Run { by_serial: Map<Size, Move> = Map(), first_gap: Size = 0, end: Size = 0 }
+  claim every serial in 0..@first_gap { @by_serial.has(serial) }
+  claim every serial, _ in @by_serial { serial < @end }
+
+fn Run.add(edit self, move: Move) {
+  claim @by_serial.get(move.serial) == move
+  claim every other: Size {
+    other == move.serial or @by_serial.get(other) == (old @by_serial).get(other)
+  }
+
+  @by_serial[move.serial] = move
+  @end = max(@end, move.serial + 1)
+  while @by_serial.has(@first_gap) { @first_gap += 1 }
+}
+
+fn Run.starting_at(self, first: Size) -> List<Move> {
+  claim every serial, move in @by_serial { serial < first or result.has(move) }
+
+  var found = List<Move>()
+  for serial in min(first, @end)..@end {
+    invariant every earlier, move in @by_serial { not first <= earlier < serial or found.has(move) }
+
+    if @by_serial.get(serial) is some(move) { found.push(move) }
+  }
+
+  found
+}
+
+pub type Inventory { runs: Map<NodeId, Run> = Map() }
+
+pub fn Inventory.new() -> Inventory { Inventory {} }
+
+pub spec fn Inventory.find(self, author: NodeId, serial: Size) -> Move? {
+  run = @runs.get(author) else return none
+  run.by_serial.get(serial)
+}
+
+pub fn Inventory.add(edit self, move: Move) {
+  claim @find(move.stamp.node, move.serial) == move
+  claim every author: NodeId {
+    every serial: Size {
+      (author == move.stamp.node and serial == move.serial)
+        or @find(author, serial) == (old self).find(author, serial)
+    }
+  }
+
+  @runs.get_or_insert_by(move.stamp.node, () => Run {}).add(move)
+}
+
+pub fn Inventory.next_serial(self, author: NodeId) -> Size {
+  claim @find(author, result) is none
+
+  @runs.get(author)?.end else 0
+}
+
+pub fn Inventory.summary(self) -> Summary {
+  // It never says that this node has a move that it lacks.
+  claim every author, count in result {
+    every serial in 0..count { @find(author, serial) is not none }
+  }
+
+  var summary = Summary()
+  for author, run in @runs { summary[author] = run.first_gap }
+  summary
+}
+
+// Returns every move that the summary doesn't cover. That includes those past a gap, so that they
+// spread even while their author is away.
+pub fn Inventory.not_covered_by(self, summary: Summary) -> List<Move> {
+  claim every author: NodeId {
+    every serial: Size {
+      if @find(author, serial) is some(move) {
+        serial < (summary.get(author) else 0) or result.has(move)
+      }
+    }
+  }
+
+  var found = List<Move>()
+  for author, run in @runs { found.append(run.starting_at(summary.get(author) else 0)) }
+  found
+}
+
+// The answer to one summary has every move that the asker lacks and the peer has.
+pub proof fn one_answer_catches_up(
+  asker: Inventory,
+  peer: Inventory,
+  author: NodeId,
+  serial: Size,
+) {
+  claim if peer.find(author, serial) is some(move) and asker.find(author, serial) is none {
+    peer.not_covered_by(asker.summary()).has(move)
+  }
+}
