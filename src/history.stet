@@ -26,8 +26,28 @@ pub fn History.new() -> History {
 pub fn History.has(self, stamp: Stamp) -> Bool {
   claim result == any move in @moves { move.stamp == stamp }
 
-  at = @moves.partition_point(move => move.stamp.is_before(stamp))
+  at = @count_before(stamp)
   at < @moves.size and @moves[at].stamp == stamp
+}
+
+pub fn History.count_before(self, stamp: Stamp) -> Size {
+  @moves.partition_point(move => move.stamp.is_before(stamp))
+}
+
+// Adds a move that's later than all the others, so nothing has to be undone.
+pub fn History.append(edit self, take move: Move) {
+  proved require every held in @moves { held.stamp.is_before(move.stamp) }
+  claim @moves == old @moves + [old move]
+
+  proof arrangement.same_within(@arrangement.layout(), replayed(@moves), move.place, move.item)
+  if @arrangement.would_loop(move.item, move.place) {
+    @outcomes.push(:skipped)
+  } else {
+    @outcomes.push(:applied(from: @arrangement.place_of(move.item)))
+    @arrangement.put(move.item, move.place)
+  }
+
+  @moves.push(move)
 }
 
 // Undoes every move that's later than the oldest arrival, and replays those along with the
@@ -84,7 +104,7 @@ fn History.replay(edit self, take pending: List<Move>) {
     }
 
     // This is only false for a move that's in the batch twice.
-    if @ends_before(move.stamp) { @apply(move) }
+    if @ends_before(move.stamp) { @append(move) }
   }
 }
 
@@ -94,21 +114,6 @@ fn History.ends_before(self, stamp: Stamp) -> Bool {
   claim result == every move in @moves { move.stamp.is_before(stamp) }
 
   @moves.last() is not some(last) or last.stamp.is_before(stamp)
-}
-
-fn History.apply(edit self, take move: Move) {
-  proved require @ends_before(move.stamp)
-  claim @moves == old @moves + [old move]
-
-  proof arrangement.same_within(@arrangement.layout(), replayed(@moves), move.place, move.item)
-  if @arrangement.would_loop(move.item, move.place) {
-    @outcomes.push(:skipped)
-  } else {
-    @outcomes.push(:applied(from: @arrangement.place_of(move.item)))
-    @arrangement.put(move.item, move.place)
-  }
-
-  @moves.push(move)
 }
 
 fn History.undo_last(edit self) -> Move {

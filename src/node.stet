@@ -1,0 +1,153 @@
+// The rules that each device follows. A node touches no disk, radio or clock itself: each event
+// returns a list of actions, which its host carries out in order. The power may fail between any
+// two of them, and then the host makes a new node from the journal, with `Node.start`.
+import ./arrangement { Item, Place }
+import ./history { History, Outcome }
+import ./inventory { Inventory, Summary }
+import ./moves { Move, NodeId, Stamp }
+
+pub type Message =
+  | moves(List<Move>)
+  | summary(Summary)  // asks for all that the sender lacks
+
+pub type Action =
+  | save(Move)              // add it to the journal, and don't go on until it's durable
+  | confirm(Move, Outcome)  // tell the staff member that their move is recorded
+  | report(Move, Outcome)   // tell the staff that a move is newly skipped, or no longer skipped
+  | send(to: NodeId, Message)
+
+pub type Node {
+  pub readonly id: NodeId,
+  node_count: Size,
+  pub readonly history: History,
+  inventory: Inventory,
+  last_asked: NodeId,
+}
+  claim @id < @node_count
+
+// Starts a node with the moves that it has saved, which are none the first time. The journal is all
+// that it needs, since its clock is the latest counter in its history.
+pub fn Node.start(id: NodeId, node_count: Size, journal: [Move]) -> Node {
+  require id < node_count
+  claim result.id == id
+  claim every saved in journal { result.history.has(saved.stamp) }
+  claim every move in result.history.moves { journal.has(move) }
+
+  var history = History.new(), inventory = Inventory.new()
+  history.merge(journal)
+  for move in journal { inventory.add(move) }
+  Node { id, node_count, history, inventory, last_asked: id }
+}
+
+// Records a staff member's move. It needs no network.
+pub fn Node.record(edit self, item: Item, place: Place) -> List<Action> {
+  // The move goes at the end of the history, so its stamp is new.
+  claim @history.moves.last() is some(made)
+    and @history.moves == old @history.moves + [made]
+    and made.item == item
+    and made.place == place
+    and made.stamp.node == @id
+
+  // It's saved, then confirmed, and only then sent. If it were sent first, a crash could make this
+  // node forget a stamp that its peers know, and use that stamp again.
+  claim @history.moves.last() is some(made)
+    and @history.outcomes.last() is some(outcome)
+    and result.size >= 2
+    and result[0] == :save(made)
+    and result[1] == :confirm(made, outcome)
+  claim every i in 2..result.size { result[i] is :send(_, _) }
+
+  counter = (@history.moves.last()?.stamp.counter else 0) + 1
+  move = Move {
+    stamp: Stamp { counter, node: @id },
+    serial: @inventory.next_serial(@id),
+    item,
+    place,
+  }
+
+  @history.append(move)
+  @inventory.add(move)
+
+  outcome = @history.outcomes[@history.outcomes.size - 1]
+  var actions: List<Action> = [:save(move), :confirm(move, outcome)]
+  for peer in 0..@node_count {
+    if peer != @id { actions.push(:send(to: peer, :moves([move]))) }
+  }
+
+  actions
+}
+
+// Asks the next peer in turn for what this node lacks. This alone makes up for every lost message,
+// so nothing is acknowledged or sent again.
+pub fn Node.on_timer(edit self) -> List<Action> {
+  claim identical(@history, old @history)
+  claim result.all(action => action is :send(_, _))
+
+  if @node_count == 1 { return [] }
+  @last_asked = (@last_asked + 1) % @node_count
+  if @last_asked == @id { @last_asked = (@id + 1) % @node_count }
+  [:send(to: @last_asked, :summary(@inventory.summary()))]
+}
+
+pub fn Node.receive(edit self, from: NodeId, message: Message) -> List<Action> {
+  // No move is lost, and each new one came in the message and is saved.
+  claim every move in old @history.moves { @history.moves.has(move) }
+  claim every move in @history.moves {
+    (old @history.moves).has(move)
+      or (message is :moves(arrivals) and arrivals.has(move) and result.has(:save(move)))
+  }
+
+  claim not result.any(action => action is :confirm(_, _))
+
+  // A message leaves the node with no news in it, and one with no news changes nothing.
+  claim not @is_news(message)
+  claim if not (old self).is_news(message) {
+    identical(self, old self) and result.all(action => action is :send(_, _))
+  }
+
+  match message {
+    :moves(arrivals) => @learn(arrivals)
+    :summary(summary) => {
+      missing = @inventory.not_covered_by(summary)
+      if missing.is_empty() { [] } else { [:send(to: from, :moves(missing))] }
+    }
+  }
+}
+
+pub spec fn Node.is_news(self, message: Message) -> Bool {
+  message is :moves(arrivals) and any arrival in arrivals {
+    every move in @history.moves { move.stamp != arrival.stamp }
+  }
+}
+
+fn Node.learn(edit self, arrivals: [Move]) -> List<Action> {
+  fresh = arrivals.filter(move => not @history.has(move.stamp))
+  first_replayed = fresh.map(move => @history.count_before(move.stamp)).min() else return []
+  was_skipped = skipped_from(@history, first_replayed)
+  @history.merge(fresh)
+  for move in fresh { @inventory.add(move) }
+
+  fresh.map(move => Action.save(move)) + reports(@history, first_replayed, was_skipped)
+}
+
+fn skipped_from(history: History, first: Size) -> Set<Stamp> {
+  var skipped = Set<Stamp>()
+  for at in first..history.moves.size {
+    if history.outcomes[at] is :skipped { _ = skipped.add(history.moves[at].stamp) }
+  }
+
+  skipped
+}
+
+fn reports(history: History, first: Size, was_skipped: Set<Stamp>) -> List<Action> {
+  claim result.all(action => action is :report(_, _))
+
+  var actions = List<Action>()
+  for at in first..history.moves.size {
+    move = history.moves[at]
+    outcome = history.outcomes[at]
+    if (outcome is :skipped) != was_skipped.has(move.stamp) { actions.push(:report(move, outcome)) }
+  }
+
+  actions
+}

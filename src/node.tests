@@ -1,0 +1,78 @@
+fn fresh_node(id: NodeId) -> Node { Node.start(id, 3, []) }
+
+fn saved(actions: [Action]) -> List<Move> {
+  actions.filter_map(action => if action is :save(move) { move } else { none })
+}
+
+// Records a move, and returns it.
+fn Node.make(edit self, item: Str, place: Place) -> Move { saved(@record(item, place))[0] }
+
+test "a move is saved, then confirmed, then sent to each peer" {
+  var node = fresh_node(1)
+  move = Move { stamp: Stamp { counter: 1, node: 1 }, serial: 0, item: "vase", place: "tray" }
+  expect node.record("vase", "tray") == [
+    :save(move),
+    :confirm(move, :applied(from: none)),
+    :send(to: 0, :moves([move])),
+    :send(to: 2, :moves([move])),
+  ]
+}
+
+test "a move that makes a loop at once is confirmed as skipped" {
+  var node = fresh_node(0)
+  expect node.record("crate", "crate")[1] is :confirm(_, :skipped)
+  expect node.history.moves.size == 1
+}
+
+test "a new move is later than all that the node has heard of, even after a restart" {
+  var ann = fresh_node(0), bob = fresh_node(1)
+  own = ann.make("lamp", "tray")
+  theirs = [bob.make("vase", "tray"), bob.make("vase", "crate")]
+  journal = [own] + saved(ann.receive(1, :moves(theirs)))
+  if each(false, true) { ann = Node.start(0, 3, journal) }
+
+  move = ann.make("vase", "room")
+  expect move.stamp == Stamp { counter: 3, node: 0 } and move.serial == 1
+}
+
+test "a repeated message changes nothing" {
+  var ann = fresh_node(0), bob = fresh_node(1)
+  message = Message.moves([bob.make("vase", "tray")])
+  _ = ann.receive(1, message)
+  _ = ann.make("vase", "crate")
+
+  before = ann
+  expect ann.receive(1, message).is_empty()
+  expect ann.history == before.history
+}
+
+test "a replay reports each move that it newly skips or stops skipping, and no other" {
+  var ann = fresh_node(0), bob = fresh_node(1)
+  older = [ann.make("tray", "crate"), ann.make("tray", "room")]
+  _ = bob.make("box", "box")
+  contested = bob.make("crate", "tray")
+
+  expect bob.receive(0, :moves([older[0]])) == [:save(older[0]), :report(contested, :skipped)]
+  expect bob.receive(0, :moves([older[1]]))
+    == [:save(older[1]), :report(contested, :applied(from: none))]
+}
+
+test "the timer asks each peer in turn" {
+  var node = fresh_node(1)
+  for peer in [2, 0, 2, 0] {
+    expect node.on_timer() == [:send(to: peer, :summary(Summary()))]
+  }
+
+  var alone = Node.start(0, 1, [])
+  expect alone.on_timer().is_empty()
+}
+
+test "a summary is answered with what its sender lacks, whoever made it" {
+  var ann = fresh_node(0), bob = fresh_node(1), cy = fresh_node(2)
+  made = [bob.make("vase", "tray"), bob.make("tray", "crate")]
+  _ = ann.receive(1, :moves(made))
+  _ = cy.receive(1, :moves([made[0]]))
+
+  [:send(0, question)] = cy.on_timer() else panic("cy asks ann first")
+  expect ann.receive(2, question) == [:send(to: 2, :moves([made[1]]))]
+}
