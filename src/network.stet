@@ -10,7 +10,7 @@ pub type Seconds = Int where 0 <= it <= 0xffff_ffff
 pub data Conditions { loss: Percent = 0, repeat: Percent = 0, max_delay: Seconds = 0 }
 
 pub data Packet { from: NodeId, to: NodeId, message: Message }
-pub type Fate = lost | sent_once | sent_twice
+pub type Fate = lost | sent
 
 // `number` keeps the packets that are due together in the order that they were sent.
 pub data Delivery { due: Int, number: Int, packet: Packet }
@@ -29,10 +29,9 @@ pub fn Network.new(seed: Int) -> Network { Network { rng: random.new(seed) } }
 pub fn Network.send(edit self, now: Int, take packet: Packet) -> Fate {
   if @rng.below(100) < @conditions.loss { return :lost }
 
-  is_repeated = @rng.below(100) < @conditions.repeat
-  if is_repeated { @schedule(now, packet) }
+  if @rng.below(100) < @conditions.repeat { @schedule(now, packet) }
   @schedule(now, packet)
-  if is_repeated { :sent_twice } else { :sent_once }
+  :sent
 }
 
 fn Network.schedule(edit self, now: Int, take packet: Packet) {

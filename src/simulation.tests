@@ -1,0 +1,161 @@
+import ./history { History }
+
+// Notes each confirmation, as a staff member would.
+type Staff { confirmed: List<Move> = [] }
+
+Staff is Watcher {
+  fn see(edit self, _now: Int, event: Event) {
+    if event is :confirmed(_, move, _) { @confirmed.push(move) }
+  }
+}
+
+with Watcher = Staff {}
+
+fn Simulation.history_of(self, id: NodeId) -> History {
+  (@devices[id].node else panic("the device is down")).history
+}
+
+fn Simulation.place_on(self, id: NodeId, item: Str) -> Place {
+  @history_of(id).arrangement.place_of(item)
+}
+
+test "a device that was offline for hours catches up by its timer, and its peers do too" {
+  var simulation = Simulation.new(3, 1)
+  simulation.set_online(2, false)
+  simulation.record(0, "tray", "crate")
+  simulation.record(2, "crate", "tray")
+  simulation.wait(3 * 3600)
+  expect simulation.place_on(1, "tray") == "crate" and simulation.place_on(2, "crate") == "tray"
+
+  simulation.set_online(2, true)
+  simulation.wait(20)
+  for id in 0..3 {
+    expect simulation.history_of(id).outcomes == [:applied(from: none), :skipped]
+    expect simulation.place_on(id, "tray") == "crate" and simulation.place_on(id, "crate") is none
+  }
+}
+
+test "a move spreads through a third device while its author is down" {
+  var simulation = Simulation.new(3, 1)
+  simulation.set_online(2, false)
+  simulation.record(0, "vase", "tray")
+  simulation.wait(1)
+  simulation.crash(0)
+  simulation.set_online(2, true)
+  simulation.wait(20)
+  expect simulation.place_on(2, "vase") == "tray"
+}
+
+test "a crash at any point of a move keeps it if it was confirmed" {
+  action_count = each(0..5)
+  var simulation = Simulation.new(3, 1)
+  simulation.crash_after(0, action_count)
+  simulation.record(0, "vase", "tray")
+  expect (simulation.devices[0].node is none) == (action_count < 4)
+  expect Watcher.confirmed.size == if action_count >= 2 { 1 } else { 0 }
+
+  // The next move mustn't reuse a stamp that a peer has.
+  simulation.restart(0)
+  simulation.record(0, "lamp", "tray")
+  simulation.settle()
+  for id in 0..3 {
+    expect (simulation.place_on(id, "vase") == "tray") == (action_count >= 1)
+    expect simulation.place_on(id, "lamp") == "tray"
+  }
+}
+
+test "a crash in the middle of catching up is made good" {
+  var simulation = Simulation.new(2, 1)
+  simulation.set_online(1, false)
+  for item in ["vase", "lamp", "mask"] { simulation.record(0, item, "tray") }
+  simulation.wait(1)
+  simulation.set_online(1, true)
+  simulation.crash_after(1, 3)  // It asks, and saves two of the three moves.
+  simulation.wait(10)
+  simulation.restart(1)
+  expect simulation.history_of(1).moves.size == 2
+
+  simulation.wait(10)
+  expect simulation.history_of(1) == simulation.history_of(0)
+}
+
+test "a device that's down records nothing" {
+  var simulation = Simulation.new(1, 1)
+  simulation.crash(0)
+  simulation.record(0, "vase", "tray")
+  simulation.settle()
+  expect Watcher.confirmed.is_empty() and simulation.history_of(0).moves.is_empty()
+}
+
+type Who = Int where 0 <= it < 3
+type Thing = vase | tray | crate | room
+
+type Step =
+  | put(Who, Thing, into: Thing)
+  | take_out(Who, Thing)
+  | wait(seconds: u8)
+  | set_online(Who, Bool)
+  | crash(Who)
+  | crash_after(Who, Who)
+  | restart(Who)
+  | weather(loss: network.Percent, repeat: network.Percent, max_delay: u8)
+
+fn Simulation.take_step(edit self, step: Step) {
+  match step {
+    :put(who, thing, into) => @record(who, thing.name, into.name)
+    :take_out(who, thing) => @record(who, thing.name, none)
+    :wait(seconds) => @wait(seconds)
+    :set_online(who, is_online) => @set_online(who, is_online)
+    :crash(who) => @crash(who)
+    :crash_after(who, count) => @crash_after(who, count)
+    :restart(who) => @restart(who)
+    :weather(loss, repeat, max_delay) => @set_conditions(Conditions { loss, repeat, max_delay })
+  }
+}
+
+fn has_loop(history: History) -> Bool {
+  Thing.all.any(thing => {
+    var place: Place = thing.name
+    for _ in Thing.all {
+      if place is some(item) { place = history.arrangement.place_of(item) }
+    }
+
+    place is not none
+  })
+}
+
+test "whatever fails, no node shows a loop or loses a confirmed move, and all agree in the end" (
+  steps: List<Step>,
+  seed: Int,
+) {
+  var simulation = Simulation.new(3, seed)
+  simulation.set_conditions(Conditions { loss: 30, repeat: 30, max_delay: 60 })
+  for step in steps {
+    simulation.take_step(step)
+    for id, device in simulation.devices {
+      running = device.node else continue
+      expect not has_loop(running.history)
+      expect Watcher.confirmed.all(move => move.stamp.node != id or running.history.moves.has(move))
+      expect device.journal.size == running.history.moves.size
+    }
+  }
+
+  simulation.settle()
+  for id in 0..3 {
+    expect simulation.history_of(id) == simulation.history_of(0)
+    expect Watcher.confirmed.all(move => simulation.history_of(id).moves.has(move))
+  }
+}
+
+test "the timers alone bring nodes to agree, on a network that stays bad" {
+  var simulation = Simulation.new(5, each(0..20))
+  simulation.set_conditions(Conditions { loss: 60, repeat: 50, max_delay: 120 })
+  for turn in 0..40 {
+    simulation.record(turn % 5, Thing.all[turn % 4].name, Thing.all[turn / 3 % 4].name)
+    simulation.wait(3)
+  }
+
+  simulation.wait(3600)
+  expect simulation.history_of(0).moves.size == 40
+  for id in 1..5 { expect simulation.history_of(id) == simulation.history_of(0) }
+}
