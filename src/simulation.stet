@@ -1,7 +1,8 @@
 // Runs several nodes on the simulated network, and plays each one's host: its disk, its timer and
 // its power supply.
 import ./arrangement { Item, Place }
-import ./history { Outcome }
+import ./audit
+import ./history { History, Outcome }
 import ./moves { Move, NodeId }
 import ./network { Conditions, Network, Packet, Seconds }
 import ./node { Action, Node }
@@ -22,20 +23,19 @@ pub port Watcher {
   see(now: Int, event: Event)
 }
 
-pub type Device {
-  pub readonly node: Node?,  // none while the device is down
-  journal: List<Move> = [],  // all that survives a crash
+type Device {
+  node: Node?,                 // none while the device is down
+  journal: List<Move> = [],    // all that survives a crash
+  confirmed: List<Move> = [],  // what its staff were told, which only the audit reads
   is_online: Bool = true,
   actions_before_crash: Size? = none,
 }
 
-pub type Simulation {
-  pub readonly now: Int = 0,
-  pub readonly devices: List<Device>,
-  network: Network,
-}
+pub type Simulation { pub readonly now: Int = 0, devices: List<Device>, network: Network }
 
 pub fn Simulation.new(node_count: Size, seed: Int) -> Simulation {
+  require node_count >= 1
+
   Simulation {
     devices: List.filled_by(node_count, id => Device { node: Node.start(id, node_count, []) }),
     network: Network.new(seed),
@@ -73,6 +73,7 @@ pub fn Simulation.restart(edit self, id: NodeId) {
   @crash(id)
   started = Node.start(id, @devices.size, @devices[id].journal)
   Watcher.see(@now, :restarted(id, move_count: started.history.moves.size))
+  audit.check_kept(id, started.history, @devices[id].confirmed)
   @devices[id].node = started
 }
 
@@ -107,7 +108,19 @@ pub fn Simulation.settle(edit self) {
   }
 
   @network.conditions = conditions
+  @check_settled()
 }
+
+fn Simulation.check_settled(self) {
+  first = @history_of(0) else panic("settle restarts every device")
+  for id, device in @devices {
+    audit.check_agreement(0, first, id, @history_of(id) else panic("settle restarts every device"))
+    audit.check_kept(0, first, device.confirmed)
+  }
+}
+
+// Returns none while the device is down.
+pub fn Simulation.history_of(self, id: NodeId) -> read History? { @devices[id].node?.history }
 
 fn Simulation.fire_timers(edit self) {
   for id in 0..@devices.size {
@@ -141,7 +154,10 @@ fn Simulation.carry_out(edit self, id: NodeId, take actions: List<Action>) {
 
     match take action {
       :save(move) => @devices[id].journal.push(move)
-      :confirm(move, outcome) => Watcher.see(@now, :confirmed(id, move, outcome))
+      :confirm(move, outcome) => {
+        Watcher.see(@now, :confirmed(id, move, outcome))
+        @devices[id].confirmed.push(move)
+      }
       :report(move, outcome) => Watcher.see(@now, :rejudged(id, move, outcome))
       :send(to, message) => @send(Packet { from: id, to, message })
     }

@@ -1,5 +1,3 @@
-import ./history { History }
-
 // Notes each confirmation, as a staff member would.
 type Staff { confirmed: List<Move> = [] }
 
@@ -11,12 +9,12 @@ Staff is Watcher {
 
 with Watcher = Staff {}
 
-fn Simulation.history_of(self, id: NodeId) -> History {
-  (@devices[id].node else panic("the device is down")).history
+fn Simulation.history_on(self, id: NodeId) -> History {
+  @history_of(id) else panic("the device is down")
 }
 
 fn Simulation.place_on(self, id: NodeId, item: Str) -> Place {
-  @history_of(id).arrangement.place_of(item)
+  @history_on(id).arrangement.place_of(item)
 }
 
 test "a device that was offline for hours catches up by its timer, and its peers do too" {
@@ -30,7 +28,7 @@ test "a device that was offline for hours catches up by its timer, and its peers
   simulation.set_online(2, true)
   simulation.wait(20)
   for id in 0..3 {
-    expect simulation.history_of(id).outcomes == [:applied(from: none), :skipped]
+    expect simulation.history_on(id).outcomes == [:applied(from: none), :skipped]
     expect simulation.place_on(id, "tray") == "crate" and simulation.place_on(id, "crate") is none
   }
 }
@@ -73,10 +71,10 @@ test "a crash in the middle of catching up is made good" {
   simulation.crash_after(1, 3)  // It asks, and saves two of the three moves.
   simulation.wait(10)
   simulation.restart(1)
-  expect simulation.history_of(1).moves.size == 2
+  expect simulation.history_on(1).moves.size == 2
 
   simulation.wait(10)
-  expect simulation.history_of(1) == simulation.history_of(0)
+  expect simulation.history_on(1) == simulation.history_on(0)
 }
 
 test "a device that's down records nothing" {
@@ -84,7 +82,7 @@ test "a device that's down records nothing" {
   simulation.crash(0)
   simulation.record(0, "vase", "tray")
   simulation.settle()
-  expect Watcher.confirmed.is_empty() and simulation.history_of(0).moves.is_empty()
+  expect Watcher.confirmed.is_empty() and simulation.history_on(0).moves.is_empty()
 }
 
 type Who = Int where 0 <= it < 3
@@ -142,8 +140,8 @@ test "whatever fails, no node shows a loop or loses a confirmed move, and all ag
 
   simulation.settle()
   for id in 0..3 {
-    expect simulation.history_of(id) == simulation.history_of(0)
-    expect Watcher.confirmed.all(move => simulation.history_of(id).moves.has(move))
+    expect simulation.history_on(id) == simulation.history_on(0)
+    expect Watcher.confirmed.all(move => simulation.history_on(id).moves.has(move))
   }
 }
 
@@ -156,6 +154,32 @@ test "the timers alone bring nodes to agree, on a network that stays bad" {
   }
 
   simulation.wait(3600)
-  expect simulation.history_of(0).moves.size == 40
-  for id in 1..5 { expect simulation.history_of(id) == simulation.history_of(0) }
+  expect simulation.history_on(0).moves.size == 40
+  for id in 1..5 { expect simulation.history_on(id) == simulation.history_on(0) }
+}
+
+test "the audit notices a confirmed move that a disk has lost" {
+  var simulation = Simulation.new(2, 1)
+  simulation.record(1, "vase", "tray")
+  simulation.devices[1].journal.clear()
+  expect simulation.restart(1) fails :lost_move(1, _)
+}
+
+test "the audit notices nodes that disagree" {
+  // Each journal is given a different move with the same stamp.
+  var simulation = Simulation.new(2, 1)
+  for id, item in ["vase", "lamp"] {
+    stamp = moves.Stamp { counter: 1, node: 0 }
+    simulation.devices[id].journal.push(Move { stamp, serial: 0, item, place: "tray" })
+    simulation.restart(id)
+  }
+
+  expect simulation.settle() fails :disagreement(0, 1)
+}
+
+test "the audit notices a confirmed move that every node lacks" {
+  var simulation = Simulation.new(2, 1)
+  stamp = moves.Stamp { counter: 1, node: 1 }
+  simulation.devices[1].confirmed.push(Move { stamp, serial: 0, item: "vase", place: "tray" })
+  expect simulation.settle() fails :lost_move(0, _)
 }
