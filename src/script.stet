@@ -1,0 +1,154 @@
+// Reads the script that drives a simulation. README.md lists its commands.
+import ./arrangement { Item, Place }
+import ./moves { NodeId }
+import ./network { Conditions, Percent, Seconds }
+
+pub type Command =
+  | network(Conditions)
+  | move(NodeId, Item, Place)
+  | offline(NodeId)
+  | online(NodeId)
+  | crash(NodeId)
+  | crash_after(NodeId, action_count: Size)
+  | restart(NodeId)
+  | wait(Seconds)
+  | settle
+  | show(NodeId)
+  | history(NodeId)
+
+// A node's id is the position of its name.
+pub data Script { names: List<Text>, commands: List<Command> } where names.size >= 1
+
+pub data Mistake { line_number: Int, message: Text }
+type Problem { message: Text }
+
+table Verb | usage: Str {
+  nodes    | "nodes NAME..."
+  network  | "network [loss N%] [repeat N%] [delay TIME]"
+  move     | "move NODE ITEM into CONTAINER, or move NODE ITEM out"
+  offline  | "offline NODE"
+  online   | "online NODE"
+  crash    | "crash NODE [after COUNT]"
+  restart  | "restart NODE"
+  wait     | "wait TIME"
+  settle   | "settle"
+  show     | "show NODE"
+  history  | "history NODE"
+}
+
+const nodes_come_first = "a script begins with: nodes NAME..."
+
+pub fn parse(text: Str) -> Script {
+  var ids = Map<Text, NodeId>(), commands = List<Command>()
+  for index, line in text.trim_prefix("\u{feff}").lines() {
+    {
+      words = words_of(line)
+      if words.is_empty() { continue }
+      if ids.is_empty() {
+        ids = parse_nodes(words)
+      } else {
+        commands.push(parse_command(words, ids))
+      }
+    } catch problem {
+      fail Mistake { line_number: index + 1, message: problem.message }
+    }
+  }
+
+  if ids.is_empty() { fail Mistake { line_number: 1, message: nodes_come_first } }
+  Script { names: ids.keys(), commands }
+}
+
+// A comment begins with a word, so that a name such as tray#4 isn't cut short.
+fn words_of(line: Str) -> List<Str> {
+  var words = List<Str>()
+  for word in line.words() {
+    if word.starts_with("#") { break }
+    if word.chars.any(c => c.is_unsafe_to_print()) {
+      fail Problem { message: "a word has a control character in it" }
+    }
+
+    words.push(word)
+  }
+
+  words
+}
+
+fn parse_nodes(words: [Str]) -> Map<Text, NodeId> {
+  ["nodes", _, ..] = words else fail Problem { message: nodes_come_first }
+  var ids = Map<Text, NodeId>()
+  for id, name in words[1..] {
+    if ids.has(name) { fail Problem { message: "two nodes are named {name}" } }
+    ids[name] = id
+  }
+
+  ids
+}
+
+fn parse_command(words: [Str], ids: Map<Text, NodeId>) -> Command {
+  match words {
+    ["nodes", ..] => fail Problem { message: "the nodes are already named" }
+    ["network", ..] => :network(parse_conditions(words[1..]))
+    ["move", name, item, "into", container] => :move(find_node(name, ids), item, container)
+    ["move", name, item, "out"] => :move(find_node(name, ids), item, none)
+    ["offline", name] => :offline(find_node(name, ids))
+    ["online", name] => :online(find_node(name, ids))
+    ["crash", name] => :crash(find_node(name, ids))
+    ["crash", name, "after", count] => :crash_after(find_node(name, ids), parse_count(count))
+    ["restart", name] => :restart(find_node(name, ids))
+    ["wait", time] => :wait(parse_time(time))
+    ["settle"] => :settle
+    ["show", name] => :show(find_node(name, ids))
+    ["history", name] => :history(find_node(name, ids))
+    else => {
+      verb = Verb.from_name(words[0]) else fail Problem { message: "there's no command {words[0]}" }
+      fail misused(verb)
+    }
+  }
+}
+
+fn misused(verb: Verb) -> Problem { Problem { message: "expected: {verb.usage}" } }
+
+fn find_node(name: Str, ids: Map<Text, NodeId>) -> NodeId {
+  ids.get(name) else fail Problem { message: "there's no node named {name}" }
+}
+
+fn parse_conditions(words: [Str]) -> Conditions {
+  var conditions = Conditions {}
+  for setting in words.chunks(2) {
+    match setting {
+      ["loss", rate] => conditions.loss = parse_percent(rate)
+      ["repeat", rate] => conditions.repeat = parse_percent(rate)
+      ["delay", time] => conditions.max_delay = parse_time(time)
+      else => fail misused(:network)
+    }
+  }
+
+  conditions
+}
+
+fn parse_count(word: Str) -> Size {
+  if word.parse_digits(10) is some(number) and Size.of(number) is some(count) { return count }
+  fail Problem { message: "expected a count of actions, but found {word}" }
+}
+
+fn parse_percent(word: Str) -> Percent {
+  if number_before(word, "%") is some(number) and Percent.of(number) is some(rate) { return rate }
+  fail Problem { message: "expected a rate from 0% to 100%, but found {word}" }
+}
+
+fn parse_time(word: Str) -> Seconds {
+  for (unit, unit_seconds) in [("s", 1), ("m", 60), ("h", 3600)] {
+    number = number_before(word, unit) else continue
+    if number.checked_mul(unit_seconds) is some(total) and Seconds.of(total) is some(seconds) {
+      return seconds
+    }
+  }
+
+  fail Problem {
+    message: "expected a time such as 30s, 5m or 2h, under 136 years, but found {word}",
+  }
+}
+
+fn number_before(word: Str, suffix: Str) -> Int? {
+  Int.of(try (try word.strip_suffix(suffix)).parse_digits(10))
+}

@@ -1,0 +1,73 @@
+test "every command is read, and comments and blank lines are passed over" {
+  text = """
+    # Two devices.
+    nodes ann bob
+
+    network delay 2m loss 100% repeat 5%
+    network
+    move ann vase into tray#4  # a comment
+    move bob vase out
+    offline bob
+    online bob
+    crash ann
+    crash bob after 2
+    restart ann
+    wait 2h
+    settle
+    show ann
+    history bob
+    """
+  expect parse(text) == Script {
+    names: ["ann", "bob"],
+    commands: [
+      :network(Conditions { loss: 100, repeat: 5, max_delay: 120 }),
+      :network(Conditions {}),
+      :move(0, "vase", "tray#4"),
+      :move(1, "vase", none),
+      :offline(1),
+      :online(1),
+      :crash(0),
+      :crash_after(1, 2),
+      :restart(0),
+      :wait(7200),
+      :settle,
+      :show(0),
+      :history(1),
+    ],
+  }
+}
+
+test "a script that was saved on Windows is read" {
+  expect parse("\u{feff}nodes ann\r\nshow ann\r\n").commands == [:show(0)]
+}
+
+fn mistake_in(text: Str) -> Text {
+  _ = parse(text) catch mistake { return "{mistake.line_number}: {mistake.message}" }
+  "no mistake"
+}
+
+test "the nodes are named first, and once" {
+  expect mistake_in(each("", "nodes", "settle")) == "1: a script begins with: nodes NAME..."
+  expect mistake_in("nodes ann ann") == "1: two nodes are named ann"
+  expect mistake_in("nodes ann\n\nnodes bob") == "3: the nodes are already named"
+}
+
+test "a mistake in a command says what was expected" {
+  expect mistake_in("nodes a\njump a") == "2: there's no command jump"
+  expect mistake_in("nodes a\nshow b") == "2: there's no node named b"
+  expect mistake_in("nodes a\ncrash") == "2: expected: crash NODE [after COUNT]"
+  expect mistake_in("nodes a\nnetwork loss") == "2: expected: {Verb.network.usage}"
+  expect mistake_in("nodes a\nmove a \u{1b}[2J out") == "2: a word has a control character in it"
+}
+
+test "a number that's out of range is refused" {
+  expect mistake_in("nodes a\nnetwork loss {each("101%", "-1%", "5", "%")}").contains("a rate")
+  expect mistake_in("nodes a\ncrash a after {each("-1", "99999999999999999999")}")
+    .contains("a count")
+  expect mistake_in("nodes a\nwait {each("5", "-5s", "4294967296s", "9223372036854775807h")}")
+    .contains("a time")
+}
+
+test "any line is either read or refused" (verb: Verb, rest: Text) {
+  _ = mistake_in("nodes a\n{verb.name} {each("", "a ", "loss ")}{rest}")
+}
