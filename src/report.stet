@@ -1,0 +1,104 @@
+// Words the events, histories and arrangements that a simulation prints. `names` has each node's
+// name, by its id.
+import ./arrangement { Item, Place }
+import ./audit { Violation }
+import ./history { History, Outcome }
+import ./moves { Move }
+import ./network { Packet }
+import ./simulation { Event }
+
+pub fn time(seconds: Int) -> Text {
+  "{seconds / 3600}:{(seconds / 60 % 60).zero_pad(2)}:{(seconds % 60).zero_pad(2)}"
+}
+
+pub fn event(happened: Event, names: [Text]) -> Text {
+  match happened {
+    :confirmed(id, move, outcome) => "{names[id]} confirms {judged_move(move, outcome, names)}"
+    :rejudged(id, move, :skipped) => "{names[id]} now skips {stamped_move(move, names)}"
+    :rejudged(id, move, :applied(_)) => "{names[id]} now applies {stamped_move(move, names)}"
+    :not_recorded(id, item, place) => "{names[id]} is down, and can't record {wish(item, place)}"
+    :crashed(id) => "{names[id]} crashes"
+    :restarted(id, move_count) =>
+      "{names[id]} restarts with {move_count.with_noun("move", "moves")}"
+    :delivered(packet) => "delivered: {describe(packet, names)}"
+    :lost(packet) => "lost: {describe(packet, names)}"
+  }
+}
+
+pub fn violation(broken: Violation, names: [Text]) -> Text {
+  match broken {
+    :lost_move(id, move) => "{names[id]} lacks the confirmed move {stamped_move(move, names)}"
+    :disagreement(a, b) => "{names[a]} and {names[b]} disagree after settling"
+  }
+}
+
+pub fn totals(known: History) -> Text {
+  skipped = known.outcomes.count(outcome => outcome is :skipped)
+  "{known.moves.size.with_noun("move", "moves")}, {skipped.with_commas()} skipped"
+}
+
+pub fn history_lines(known: History, names: [Text]) -> List<Text> {
+  List.filled_by(known.moves.size, at => judged_move(known.moves[at], known.outcomes[at], names))
+}
+
+// Lists every item that a move names, indented below its container, and in order of name.
+pub fn tree_lines(known: History) -> List<Text> {
+  var contents = Map<Place, List<Item>>()
+  for item in items_named(known.moves) {
+    contents.get_or_insert(known.arrangement.place_of(item), []).push(item)
+  }
+
+  // This keeps its own stack, since a script sets how deep the containers go.
+  var lines = List<Text>(), to_list = List<(Item, Int)>()
+  push_contents(edit to_list, contents, none, 0)
+  while to_list.pop() is some((item, depth)) {
+    lines.push("{"  ".repeat(depth)}{item}")
+    push_contents(edit to_list, contents, item, depth + 1)
+  }
+
+  lines
+}
+
+fn push_contents(
+  edit to_list: List<(Item, Int)>,
+  contents: Map<Place, List<Item>>,
+  place: Place,
+  depth: Int,
+) {
+  items = contents.get(place) else return
+  for item in reverse items { to_list.push((item, depth)) }
+}
+
+fn items_named(made: [Move]) -> List<Item> {
+  var items = Set<Item>()
+  for move in made {
+    _ = items.add(move.item)
+    if move.place is some(container) { _ = items.add(container) }
+  }
+
+  items.keys().sorted()
+}
+
+fn wish(item: Item, place: Place) -> Text {
+  if place is some(container) { "{item} into {container}" } else { "{item} out" }
+}
+
+fn stamped_move(move: Move, names: [Text]) -> Text {
+  "{move.stamp.counter}@{names[move.stamp.node]} {wish(move.item, move.place)}"
+}
+
+fn judged_move(move: Move, outcome: Outcome, names: [Text]) -> Text {
+  match outcome {
+    :applied(_) => stamped_move(move, names)
+    :skipped => "{stamped_move(move, names)} (skipped: {move.item} would be inside itself)"
+  }
+}
+
+fn describe(packet: Packet, names: [Text]) -> Text {
+  contents = match packet.message {
+    :moves(sent) => sent.size.with_noun("move", "moves")
+    :summary(_) => "a summary"
+  }
+
+  "{contents} from {names[packet.from]} to {names[packet.to]}"
+}

@@ -1,0 +1,51 @@
+import ./moves { Stamp }
+
+fn history_of(wishes: [(Text, Place)]) -> History {
+  var known = History.new()
+  for serial, (item, place) in wishes {
+    known.merge([Move { stamp: Stamp { counter: serial + 1, node: 0 }, serial, item, place }])
+  }
+
+  known
+}
+
+expect time(0) == "0:00:00" and time(100 * 3600 + 61) == "100:01:01"
+
+test "a tree is indented and sorted, and a history marks what's skipped" {
+  known = history_of([
+    ("vase", "tray"),
+    ("tray", "room"),
+    ("lamp", "room"),
+    ("room", "vase"),
+    ("bin", none),
+  ])
+  expect tree_lines(known) == ["bin", "room", "  lamp", "  tray", "    vase"]
+  expect totals(known) == "5 moves, 1 skipped"
+  expect history_lines(known, ["ann"])[3..]
+    == ["4@ann room into vase (skipped: room would be inside itself)", "5@ann bin out"]
+}
+
+test "a broken promise names the nodes and the move" {
+  move = history_of([("vase", "tray")]).moves[0]
+  expect violation(:lost_move(1, move), ["ann", "bob"])
+    == "bob lacks the confirmed move 1@ann vase into tray"
+  expect violation(:disagreement(0, 1), ["ann", "bob"]) == "ann and bob disagree after settling"
+}
+
+type Thing = vase | tray | crate | room | shelf
+
+test "a tree shows each item exactly once, below its container" (wishes: List<(Thing, Thing)>) {
+  known = history_of(wishes.map(((item, into)) => ("{item.name}", some("{into.name}"))))
+  lines = tree_lines(known)
+  for thing in Thing.all {
+    is_named = wishes.any(((item, into)) => item == thing or into == thing)
+    expect lines.count(line => line.trim() == thing.name) == if is_named { 1 } else { 0 }
+  }
+
+  var path = List<Text>()
+  for line in lines {
+    path.truncate((line.size - line.trim().size) / 2)
+    expect known.arrangement.place_of(line.trim()) == path.last()
+    path.push(line.trim())
+  }
+}
