@@ -1,0 +1,51 @@
+// Plays a script on a simulation, and prints what happens as it goes.
+import ./history { History }
+import ./moves { NodeId }
+import ./report
+import ./script { Command, Script }
+import ./simulation { Event, Simulation, Watcher }
+
+type Printer { names: List<Text>, shows_packets: Bool }
+
+Printer is Watcher {
+  fn see(self, now: Int, event: Event) {
+    if event is :delivered(_) | :lost(_) and not @shows_packets { return }
+    print_at(now, report.event(event, @names))
+  }
+}
+
+// Fails with an audit.Violation if the nodes break a promise.
+pub fn play(played: Script, seed: Int, shows_packets: Bool) {
+  var world = Simulation.new(played.names.size, seed)
+  with Watcher = Printer { names: played.names, shows_packets } {
+    for command in played.commands { obey(edit world, command, played.names) }
+  }
+}
+
+fn obey(edit world: Simulation, command: Command, names: [Text]) {
+  match command {
+    :network(conditions) => world.set_conditions(conditions)
+    :move(id, item, place) => world.record(id, item, place)
+    :offline(id) => world.set_online(id, false)
+    :online(id) => world.set_online(id, true)
+    :crash(id) => world.crash(id)
+    :crash_after(id, action_count) => world.crash_after(id, action_count)
+    :restart(id) => world.restart(id)
+    :wait(seconds) => world.wait(seconds)
+    :settle => {
+      world.settle()
+      agreed = world.history_of(0) else panic("settle restarts every device")
+      print_at(world.now, "settled: all nodes agree on {report.totals(agreed)}")
+    }
+    :show(id) => print_listing(world, id, names[id], known => report.tree_lines(known))
+    :history(id) => print_listing(world, id, names[id], known => report.history_lines(known, names))
+  }
+}
+
+fn print_listing(world: Simulation, id: NodeId, name: Str, lines_of: fn(History) -> List<Text>) {
+  known = world.history_of(id) else return print_at(world.now, "{name} is down")
+  print_at(world.now, "{name} has {report.totals(known)}")
+  for line in lines_of(known) { Console.print("  {line}") }
+}
+
+fn print_at(now: Int, line: Str) { Console.print("{report.time(now)} {line}") }
