@@ -19,3 +19,19 @@
    afresh on every replay.
 5. A move that was confirmed to me stays in the history, even if my device crashes.
 6. A repeated message changes nothing.
+
+## Other rules
+- Names are compared exactly, so `Vase` and `vase` are two items. One with a control character in
+  it is a mistake.
+- A script is read in full first, so nothing runs if any line has a mistake.
+- A time in a script is at most 4,294,967,295 seconds, which is about 136 years.
+- A move on a device that's down isn't recorded. The run says so, and goes on.
+- A move that was saved but not yet confirmed when its device crashed still takes effect.
+- A message is lost if its sender is offline when it's sent, or if its receiver is offline or down
+  when it arrives. One that's on its way outlives a crash of its sender.
+- A repeated summary is answered again, since the first answer may have been lost.
+- A restart doesn't report skipped moves again, even if a crash cut a report off. `history` has them.
+- `restart` on a running device crashes it first, and leaves it online or offline as it was.
+- `crash`, `restart` and `settle` each cancel a `crash … after` that hasn't happened yet.
+- After `settle`, every device stays online, and the network is as bad as it was before.
+- Nothing is ever dropped from a history, so a restart takes time in proportion to all moves so far.
