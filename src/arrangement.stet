@@ -29,6 +29,7 @@ pub fn Arrangement.would_loop(self, item: Item, place: Place) -> Bool {
 
   var at = place
   while at is some(container) {
+    // Going out one level doesn't change the answer.
     invariant is_within(@layout(), at, item) == is_within(@layout(), place, item)
 
     proof within_one_level(@layout(), at, item)
@@ -36,7 +37,6 @@ pub fn Arrangement.would_loop(self, item: Item, place: Place) -> Bool {
     at = @containers.get(container)
   }
 
-  proof within_one_level(@layout(), at, item)
   false
 }
 

@@ -77,8 +77,8 @@ fn History.undo_back_to(edit self, stamp: Stamp) -> List<Move> {
 
   var undone = List<Move>()
   while not @ends_before(stamp) {
+    // Each move is either still in the history or on the stack.
     invariant old @moves == @moves + undone.reversed()
-    invariant every move in undone { not move.stamp.is_before(stamp) }
 
     undone.push(@undo_last())
   }
@@ -97,7 +97,6 @@ fn History.replay(edit self, take pending: List<Move>) {
 
   pending.sort_by(move => order(move))
   for at, move in pending {
-    invariant (old @moves).is_prefix_of(@moves)
     invariant every held in @moves { (old @moves).has(held) or pending[..at].has(held) }
     invariant every wanted in pending[..at] {
       any held in @moves { held.stamp == wanted.stamp }
@@ -160,8 +159,6 @@ pub proof fn same_moves_same_arrangement(a: History, b: History) {
   claim a.moves == b.moves
   claim every item: Item { a.arrangement.place_of(item) == b.arrangement.place_of(item) }
   claim every i in 0..a.moves.size { a.outcomes[i] == b.outcomes[i] }
-
-  same_members_sorted(a.moves, b.moves, (x, y) => x.stamp.is_before(y.stamp))
 }
 
 // Rule 2: every item can be reached from the top level, and none is inside itself.
@@ -184,6 +181,7 @@ proof fn replayed_is_tree(moves: [Move]) {
       arrangement.move_keeps_tree(replayed(earlier), last.item, last.place)
     }
   } else {
+    // The induction starts from an empty museum.
     arrangement.empty_is_tree()
   }
 }

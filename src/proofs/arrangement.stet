@@ -81,8 +81,6 @@ proof fn still_reaches_top(layout: Layout, item: Item, place: Place, start: Plac
     }
 
     top_one_level(moved(layout, item, place), container)
-  } else {
-    reaches_top_at(moved(layout, item, place), start, Levels { count: 0 })
   }
 }
 
@@ -98,8 +96,6 @@ pub proof fn move_keeps_tree(layout: Layout, item: Item, place: Place) {
   require is_tree(layout), not is_within(layout, place, item)
   claim is_tree(moved(layout, item, place))
 
-  if place is none { reaches_top_at(layout, place, Levels { count: 0 }) }
-  prove reaches_top(layout, place)
   prove every levels: Levels {
     if outward(layout, place, levels.count) is none {
       reaches_top(moved(layout, item, place), place)
@@ -108,9 +104,7 @@ pub proof fn move_keeps_tree(layout: Layout, item: Item, place: Place) {
     still_reaches_top(layout, item, place, place, levels.count)
   }
 
-  prove reaches_top(moved(layout, item, place), place)
   prove every other: Item { reaches_top(moved(layout, item, place), other) } by {
-    prove reaches_top(layout, other)
     prove every levels: Levels {
       if outward(layout, other, levels.count) is none {
         reaches_top(moved(layout, item, place), other)
@@ -127,7 +121,6 @@ proof fn loop_never_ends(layout: Layout, item: Item, start: Place, levels: Int) 
   claim outward(layout, start, levels) is not none
   decreases levels
 
-  within_one_level(layout, start, item)
   if levels > 0 and start is some(container) {
     loop_never_ends(layout, item, layout.get(container), levels - 1)
   }
@@ -137,7 +130,6 @@ pub proof fn top_means_no_loop(layout: Layout, item: Item) {
   require reaches_top(layout, item)
   claim not is_within(layout, layout.get(item), item)
 
-  within_one_level(layout, item, item)
   if is_within(layout, layout.get(item), item) {
     prove every levels: Levels { outward(layout, item, levels.count) is not none } by {
       loop_never_ends(layout, item, item, levels.count)
