@@ -61,14 +61,14 @@ Proved, for a node's rules (src/node.stet and the modules that it imports):
 - A node asks for a new move to be saved before it's confirmed or sent, and for each move that it
   learns to be saved too. No message removes a move, and a restarted node has a move for every
   timestamp that it saved, and none that it didn't save.
-- A message that a node already knows all of changes nothing, and once a node has received a
-  message, it knows all of it.
-- The answer to a summary has every move in the peer's inventory that the asker's lacks.
+- A node remembers every move that it receives, and a message with no new move changes nothing in it.
+- Each node files its moves in an inventory, for catching up. The moves that one inventory picks in
+  answer to another's summary include all that it has and the other lacks.
 
 Checked on every run: a restarted device has all the moves that it confirmed, and after `settle`
 all nodes have the same history and arrangement, with every confirmed move.
 
-Only tested: that a node's inventory keeps up with its history, that no timestamp is used twice
-across crashes, and so that all nodes come to know the same moves. So are the reports of skipped
-moves, the simulator, the scripts and the printing. The simulated disk saves each move whole or not
-at all, and never loses one.
+Only tested: that a node's inventory keeps up with its history and its answers are sent, that no
+timestamp is used twice across crashes, and so that all nodes come to know the same moves. So are
+the reports of skipped moves, the simulator, the scripts and the printing. The simulated disk saves
+each move whole or not at all, and never loses one.
