@@ -72,3 +72,4 @@ Only tested: that a node's inventory keeps up with its history and its answers a
 timestamp is used twice across crashes, and so that all nodes come to know the same moves. So are
 the reports of skipped moves, the simulator, the scripts and the printing. The simulated disk saves
 each move whole or not at all, and never loses one.
+The proofs take the order of timestamps from the code, so that order is only tested too.
