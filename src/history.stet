@@ -1,6 +1,6 @@
 // The moves that a node knows, in timestamp order, and the arrangement that they give.
 import ./arrangement { Arrangement, Item, Layout, Place, is_within, moved }
-import ./moves { Move, Stamp }
+import ./moves { Move, Stamp, is_older }
 
 // What came of a move when it was last replayed. `from` is where an undo puts the item back.
 pub type Outcome = applied(from: Place) | skipped
@@ -31,12 +31,15 @@ pub fn History.has(self, stamp: Stamp) -> Bool {
 }
 
 pub fn History.count_before(self, stamp: Stamp) -> Size {
+  claim result <= @moves.size
+  claim every i in 0..@moves.size { (i < result) == is_older(@moves[i].stamp, stamp) }
+
   @moves.partition_point(move => move.stamp.is_before(stamp))
 }
 
 // Adds a move that's later than all the others, so nothing has to be undone.
 pub fn History.append(edit self, take move: Move) {
-  proved require every held in @moves { held.stamp.is_before(move.stamp) }
+  proved require every held in @moves { is_older(held.stamp, move.stamp) }
   claim @moves == old @moves + [old move]
 
   proof arrangement.same_within(@arrangement.layout(), replayed(@moves), move.place, move.item)
@@ -73,7 +76,7 @@ pub fn History.merge(edit self, arrivals: [Move]) {
 fn History.undo_back_to(edit self, stamp: Stamp) -> List<Move> {
   claim old @moves == @moves + result
   claim @ends_before(stamp)
-  claim every move in result { not move.stamp.is_before(stamp) }
+  claim every move in result { not is_older(move.stamp, stamp) }
 
   var undone = List<Move>()
   while not @ends_before(stamp) {
@@ -110,7 +113,7 @@ fn History.replay(edit self, take pending: List<Move>) {
 fn order(move: Move) -> (Int, Int) { (move.stamp.counter, move.stamp.node) }
 
 fn History.ends_before(self, stamp: Stamp) -> Bool {
-  claim result == every move in @moves { move.stamp.is_before(stamp) }
+  claim result == every move in @moves { is_older(move.stamp, stamp) }
 
   @moves.last() is not some(last) or last.stamp.is_before(stamp)
 }
@@ -130,7 +133,7 @@ fn History.undo_last(edit self) -> Move {
 // Oldest first, with no stamp twice.
 pub spec fn in_order(moves: [Move]) -> Bool {
   every j in 0..moves.size {
-    every i in 0..j { moves[i].stamp.is_before(moves[j].stamp) }
+    every i in 0..j { is_older(moves[i].stamp, moves[j].stamp) }
   }
 }
 

@@ -8,6 +8,8 @@ pub type NodeId = Size
 pub data Stamp { counter: Int, node: NodeId }
 
 pub fn Stamp.is_before(self, other: Stamp) -> Bool {
+  claim result == is_older(self, other)
+
   @counter < other.counter or (@counter == other.counter and @node < other.node)
 }
 
@@ -17,6 +19,21 @@ pub data Move {
   serial: Size,
   item: Item,
   place: Place,
+}
+
+// The terms that claims use.
+
+// The spec's order: "a counter with ties broken by node". Claims use this and not `is_before`, so
+// that a slip in the code can't change them too.
+pub spec fn is_older(a: Stamp, b: Stamp) -> Bool {
+  if a.counter == b.counter { a.node < b.node } else { a.counter < b.counter }
+}
+
+// Whatever the order is, it leaves no tie or circle for two nodes to settle in different ways.
+pub proof fn stamps_have_one_order(a: Stamp, b: Stamp, c: Stamp) {
+  claim a == b or a.is_before(b) or b.is_before(a)
+  claim not (a.is_before(b) and b.is_before(a))
+  claim if a.is_before(b) and b.is_before(c) { a.is_before(c) }
 }
 
 test "the counter orders stamps, and the node breaks a tie" {

@@ -48,6 +48,9 @@ pub fn Node.record(edit self, item: Item, place: Place) -> List<Action> {
     and made.place == place
     and made.stamp.node == @id
 
+  // What a staff member does now is never overruled by a move that their device already had.
+  claim @history.outcomes.last() is :skipped or @history.arrangement.place_of(item) == place
+
   // It's saved, then confirmed, and only then sent. If it were sent first, a crash could make this
   // node forget a stamp that its peers know, and use that stamp again.
   claim @history.moves.last() is some(made)
