@@ -36,6 +36,28 @@ pub proof fn stamps_have_one_order(a: Stamp, b: Stamp, c: Stamp) {
   claim if a.is_before(b) and b.is_before(c) { a.is_before(c) }
 }
 
+// Two different moves go by one stamp, or by one author's serial, so a node could keep only one.
+pub spec fn clash(a: Move, b: Move) -> Bool {
+  a != b
+    and a.stamp.node == b.stamp.node
+    and (a.stamp.counter == b.stamp.counter or a.serial == b.serial)
+}
+
+// A move may be there twice, but no two clash.
+pub spec fn is_consistent(moves: [Move]) -> Bool {
+  every a in moves {
+    every b in moves { not clash(a, b) }
+  }
+}
+
+pub proof fn consistent_parts(first: [Move], second: [Move]) {
+  claim if is_consistent(first + second) {
+    is_consistent(first) and is_consistent(second) and every a in first {
+      every b in second { not clash(a, b) }
+    }
+  }
+}
+
 test "the counter orders stamps, and the node breaks a tie" {
   expect Stamp { counter: 1, node: 9 }.is_before(Stamp { counter: 2, node: 0 })
   expect Stamp { counter: 2, node: 0 }.is_before(Stamp { counter: 2, node: 1 })

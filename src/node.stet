@@ -4,7 +4,7 @@
 import ./arrangement { Item, Place }
 import ./history { History, Outcome }
 import ./inventory { Inventory, Summary }
-import ./moves { Move, NodeId, Stamp }
+import ./moves { Move, NodeId, Stamp, is_consistent }
 
 pub type Message =
   | moves(List<Move>)
@@ -33,6 +33,11 @@ pub fn Node.start(id: NodeId, node_count: Size, journal: [Move]) -> Node {
   claim every saved in journal { result.history.has(saved.stamp) }
   claim every move in result.history.moves { journal.has(move) }
 
+  // Each move comes back whole, with its item and its place.
+  claim if is_consistent(journal) {
+    every saved in journal { result.history.moves.has(saved) }
+  }
+
   var history = History.new(), inventory = Inventory.new()
   history.merge(journal)
   for move in journal { inventory.add(move) }
@@ -58,7 +63,9 @@ pub fn Node.record(edit self, item: Item, place: Place) -> List<Action> {
     and result.size >= 2
     and result[0] == :save(made)
     and result[1] == :confirm(made, outcome)
-  claim every i in 2..result.size { result[i] is :send(_, _) }
+  claim every i in 2..result.size {
+    result[i] is :send(_, :moves(sent)) and sent.size == 1 and sent[0] == @history.moves.last()
+  }
 
   counter = (@history.moves.last()?.stamp.counter else 0) + 1
   move = Move {
@@ -100,6 +107,16 @@ pub fn Node.receive(edit self, from: NodeId, message: Message) -> List<Action> {
       or (message is :moves(arrivals) and arrivals.has(move) and result.has(:save(move)))
   }
 
+  // Each move that arrives is remembered whole, with its item and its place.
+  claim if message is :moves(arrivals) and is_consistent(old @history.moves + arrivals) {
+    every arrival in arrivals { @history.moves.has(arrival) }
+  }
+
+  // It only saves moves that arrived, so a restart can't bring back one that nobody made.
+  claim every action in result {
+    if action is :save(move) { message is :moves(arrivals) and arrivals.has(move) }
+  }
+
   claim not result.any(action => action is :confirm(_, _))
 
   // A message leaves the node with no news in it, and one with no news changes nothing.
@@ -124,6 +141,11 @@ pub spec fn Node.is_news(self, message: Message) -> Bool {
 }
 
 fn Node.learn(edit self, arrivals: [Move]) -> List<Action> {
+  claim if is_consistent(old @history.moves + arrivals) {
+    every arrival in arrivals { @history.moves.has(arrival) }
+  }
+
+  proof moves.consistent_parts(@history.moves, arrivals)
   fresh = arrivals.filter(move => not @history.has(move.stamp))
   first_replayed = fresh.map(move => @history.count_before(move.stamp)).min() else return []
   was_skipped = skipped_from(@history, first_replayed)
