@@ -1,5 +1,5 @@
 // A node's moves, filed by author and serial, so that it can tell cheaply what a peer is missing.
-import ./moves { Move, NodeId }
+import ./moves { Move, NodeId, is_consistent }
 
 // For each author, how many of its first moves a node has with no gap. One that's left out has 0.
 pub type Summary = Map<NodeId, Size>
@@ -7,7 +7,7 @@ pub type Summary = Map<NodeId, Size>
 // The moves of one author. They may arrive in any order, so there can be gaps.
 type Run { by_serial: Map<Size, Move> = Map(), first_gap: Size = 0, end: Size = 0 }
   claim every serial in 0..@first_gap { @by_serial.has(serial) }
-  claim every serial, _ in @by_serial { serial < @end }
+  claim every serial, move in @by_serial { serial < @end and move.serial == serial }
 
 fn Run.add(edit self, move: Move) {
   claim @by_serial.get(move.serial) == move
@@ -34,12 +34,32 @@ fn Run.starting_at(self, first: Size) -> List<Move> {
 }
 
 pub type Inventory { runs: Map<NodeId, Run> = Map() }
+  claim every author, run in @runs {
+    every _, move in run.by_serial { move.stamp.node == author }
+  }
 
-pub fn Inventory.new() -> Inventory { Inventory {} }
+pub fn Inventory.new() -> Inventory {
+  claim result.holds_just([])
+
+  Inventory {}
+}
 
 pub spec fn Inventory.find(self, author: NodeId, serial: Size) -> Move? {
+  claim if result is some(move) { move.stamp.node == author and move.serial == serial }
+
   run = @runs.get(author) else return none
   run.by_serial.get(serial)
+}
+
+pub spec fn Inventory.has(self, move: Move) -> Bool { @find(move.stamp.node, move.serial) == move }
+
+// It has each of these moves, and no other.
+pub spec fn Inventory.holds_just(self, moves: [Move]) -> Bool {
+  (every move in moves { @has(move) }) and every author: NodeId {
+    every serial: Size {
+      if @find(author, serial) is some(move) { moves.has(move) }
+    }
+  }
 }
 
 pub fn Inventory.add(edit self, move: Move) {
@@ -52,6 +72,35 @@ pub fn Inventory.add(edit self, move: Move) {
   }
 
   @runs.get_or_insert_by(move.stamp.node, () => Run {}).add(move)
+}
+
+pub fn Inventory.add_all(edit self, moves: [Move]) {
+  claim if is_consistent(moves) {
+    every move in moves { @has(move) }
+  }
+
+  // Nothing else comes in, and a move only goes if one of these takes its place.
+  claim every author: NodeId {
+    every serial: Size {
+      @find(author, serial) == (old self).find(author, serial)
+        or (@find(author, serial) is some(move) and moves.has(move))
+    }
+  }
+
+  for at, move in moves {
+    invariant if is_consistent(moves) {
+      every added in moves[..at] { @has(added) }
+    }
+
+    invariant every author: NodeId {
+      every serial: Size {
+        @find(author, serial) == (old self).find(author, serial)
+          or (@find(author, serial) is some(added) and moves.has(added))
+      }
+    }
+
+    @add(move)
+  }
 }
 
 pub fn Inventory.next_serial(self, author: NodeId) -> Size {

@@ -18,18 +18,22 @@ pub type Action =
 
 pub type Node {
   pub readonly id: NodeId,
-  node_count: Size,
+  pub readonly node_count: Size,
   pub readonly history: History,
   inventory: Inventory,
   last_asked: NodeId,
 }
   claim @id < @node_count
+  claim every method { @id == old @id and @node_count == old @node_count }
+
+// The inventory has just the moves of the history. Only moves that clash can break this.
+pub spec fn Node.is_in_step(self) -> Bool { @inventory.holds_just(@history.moves) }
 
 // Starts a node with the moves that it has saved, which are none the first time. The journal is all
 // that it needs, since its clock is the latest counter in its history.
 pub fn Node.start(id: NodeId, node_count: Size, journal: [Move]) -> Node {
   require id < node_count
-  claim result.id == id
+  claim result.id == id and result.node_count == node_count
   claim every saved in journal { result.history.has(saved.stamp) }
   claim every move in result.history.moves { journal.has(move) }
 
@@ -38,9 +42,11 @@ pub fn Node.start(id: NodeId, node_count: Size, journal: [Move]) -> Node {
     every saved in journal { result.history.moves.has(saved) }
   }
 
+  claim if is_consistent(journal) { result.is_in_step() }
+
   var history = History.new(), inventory = Inventory.new()
   history.merge(journal)
-  for move in journal { inventory.add(move) }
+  inventory.add_all(journal)
   Node { id, node_count, history, inventory, last_asked: id }
 }
 
@@ -52,6 +58,8 @@ pub fn Node.record(edit self, item: Item, place: Place) -> List<Action> {
     and made.item == item
     and made.place == place
     and made.stamp.node == @id
+
+  claim if (old self).is_in_step() { @is_in_step() }
 
   // What a staff member does now is never overruled by a move that their device already had.
   claim @history.outcomes.last() is :skipped or @history.arrangement.place_of(item) == place
@@ -91,6 +99,7 @@ pub fn Node.record(edit self, item: Item, place: Place) -> List<Action> {
 // so nothing is acknowledged or sent again.
 pub fn Node.on_timer(edit self) -> List<Action> {
   claim identical(@history, old @history)
+  claim if (old self).is_in_step() { @is_in_step() }
   claim result.all(action => action is :send(_, _))
 
   if @node_count == 1 { return [] }
@@ -110,6 +119,11 @@ pub fn Node.receive(edit self, from: NodeId, message: Message) -> List<Action> {
   // Each move that arrives is remembered whole, with its item and its place.
   claim if message is :moves(arrivals) and is_consistent(old @history.moves + arrivals) {
     every arrival in arrivals { @history.moves.has(arrival) }
+  }
+
+  claim if (old self).is_in_step()
+      and (message is not :moves(arrivals) or is_consistent(old @history.moves + arrivals)) {
+    @is_in_step()
   }
 
   // It only saves moves that arrived, so a restart can't bring back one that nobody made.
@@ -134,6 +148,12 @@ pub fn Node.receive(edit self, from: NodeId, message: Message) -> List<Action> {
   }
 }
 
+// Nodes that are in step have no clash within their own history.
+pub proof fn in_step_is_consistent(node: Node) {
+  require node.is_in_step()
+  claim is_consistent(node.history.moves)
+}
+
 pub spec fn Node.is_news(self, message: Message) -> Bool {
   message is :moves(arrivals) and any arrival in arrivals {
     every move in @history.moves { move.stamp != arrival.stamp }
@@ -145,14 +165,32 @@ fn Node.learn(edit self, arrivals: [Move]) -> List<Action> {
     every arrival in arrivals { @history.moves.has(arrival) }
   }
 
+  claim if (old self).is_in_step() and is_consistent(old @history.moves + arrivals) {
+    @is_in_step()
+  }
+
   proof moves.consistent_parts(@history.moves, arrivals)
   fresh = arrivals.filter(move => not @history.has(move.stamp))
   first_replayed = fresh.map(move => @history.count_before(move.stamp)).min() else return []
   was_skipped = skipped_from(@history, first_replayed)
-  @history.merge(fresh)
-  for move in fresh { @inventory.add(move) }
+  prove if is_consistent(@history.moves + arrivals) { is_consistent(@history.moves + fresh) }
+  @remember(fresh)
 
   fresh.map(move => Action.save(move)) + reports(@history, first_replayed, was_skipped)
+}
+
+fn Node.remember(edit self, fresh: [Move]) {
+  claim every move in old @history.moves { @history.moves.has(move) }
+  claim every move in @history.moves { (old @history.moves).has(move) or fresh.has(move) }
+  claim if is_consistent(old @history.moves + fresh) {
+    every move in fresh { @history.moves.has(move) }
+  }
+
+  claim if (old self).is_in_step() and is_consistent(old @history.moves + fresh) { @is_in_step() }
+
+  proof moves.consistent_parts(@history.moves, fresh)
+  @history.merge(fresh)
+  @inventory.add_all(fresh)
 }
 
 fn skipped_from(history: History, first: Size) -> Set<Stamp> {
