@@ -7,6 +7,7 @@ pub type Summary = Map<NodeId, Size>
 // The moves of one author. They may arrive in any order, so there can be gaps.
 type Run { by_serial: Map<Size, Move> = Map(), first_gap: Size = 0, end: Size = 0 }
   claim every serial in 0..@first_gap { @by_serial.has(serial) }
+  claim not @by_serial.has(@first_gap)
   claim every serial, move in @by_serial { serial < @end and move.serial == serial }
 
 fn Run.add(edit self, move: Move) {
@@ -22,6 +23,7 @@ fn Run.add(edit self, move: Move) {
 
 fn Run.starting_at(self, first: Size) -> List<Move> {
   claim every serial, move in @by_serial { serial < first or result.has(move) }
+  claim every move in result { move.serial >= first and @by_serial.get(move.serial) == move }
 
   var found = List<Move>()
   for serial in min(first, @end)..@end {
@@ -115,6 +117,9 @@ pub fn Inventory.summary(self) -> Summary {
     every serial in 0..count { @find(author, serial) is not none }
   }
 
+  // Nor does it stop short, which would have peers send the same moves again and again.
+  claim every author: NodeId { @find(author, result.get(author) else 0) is none }
+
   var summary = Summary()
   for author, run in @runs { summary[author] = run.first_gap }
   summary
@@ -131,9 +136,27 @@ pub fn Inventory.not_covered_by(self, summary: Summary) -> List<Move> {
     }
   }
 
+  claim every move in result { @has(move) and not covers(summary, move) }
+
   var found = List<Move>()
   for author, run in @runs { found.append(run.starting_at(summary.get(author) else 0)) }
   found
+}
+
+// The summary says that its sender has this move already.
+pub spec fn covers(summary: Summary, move: Move) -> Bool {
+  move.serial < (summary.get(move.stamp.node) else 0)
+}
+
+pub spec fn has_serial(moves: [Move], author: NodeId, serial: Size) -> Bool {
+  any move in moves { move.stamp.node == author and move.serial == serial }
+}
+
+// All that the summary covers is among these moves.
+pub spec fn is_honest(summary: Summary, moves: [Move]) -> Bool {
+  every author, count in summary {
+    every serial in 0..count { has_serial(moves, author, serial) }
+  }
 }
 
 // The answer to one summary has every move that the asker lacks and the peer has.

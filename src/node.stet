@@ -3,7 +3,7 @@
 // two of them, and then the host makes a new node from the journal, with `Node.start`.
 import ./arrangement { Item, Place }
 import ./history { History, Outcome }
-import ./inventory { Inventory, Summary }
+import ./inventory { Inventory, Summary, covers, is_honest }
 import ./moves { Move, NodeId, Stamp, is_consistent }
 
 pub type Message =
@@ -23,7 +23,7 @@ pub type Node {
   inventory: Inventory,
   last_asked: NodeId,
 }
-  claim @id < @node_count
+  claim @id < @node_count and @last_asked < @node_count
   claim every method { @id == old @id and @node_count == old @node_count }
 
 // The inventory has just the moves of the history. Only moves that clash can break this.
@@ -102,10 +102,39 @@ pub fn Node.on_timer(edit self) -> List<Action> {
   claim if (old self).is_in_step() { @is_in_step() }
   claim result.all(action => action is :send(_, _))
 
+  // It sends one summary, which never says that this node has a move that its history lacks.
+  claim result.size == if @node_count == 1 { 0 } else { 1 }
+  claim every action in result {
+    action is :send(to, :summary(summary))
+      and to < @node_count
+      and to != @id
+      and (not @is_in_step() or is_honest(summary, @history.moves))
+  }
+
+  // No peer is passed over: it's asked now, or its turn comes nearer.
+  claim every peer in 0..@node_count {
+    peer == @id
+      or (result.first() is :send(to, _) and to == peer)
+      or @timers_until(peer) < (old self).timers_until(peer)
+  }
+
   if @node_count == 1 { return [] }
   @last_asked = (@last_asked + 1) % @node_count
   if @last_asked == @id { @last_asked = (@id + 1) % @node_count }
   [:send(to: @last_asked, :summary(@inventory.summary()))]
+}
+
+// How many more times the timer has to fire for this peer to be asked.
+pub spec fn Node.timers_until(self, peer: NodeId) -> Int {
+  claim if peer < @node_count and peer != @id { 1 <= result < @node_count }
+
+  ahead = @steps_to(peer) - @steps_to(@last_asked)
+  if ahead > 0 { ahead } else { ahead + @node_count - 1 }
+}
+
+// The nodes stand in a ring.
+spec fn Node.steps_to(self, other: NodeId) -> Int {
+  if other >= @id { other - @id } else { other - @id + @node_count }
 }
 
 pub fn Node.receive(edit self, from: NodeId, message: Message) -> List<Action> {
@@ -133,6 +162,11 @@ pub fn Node.receive(edit self, from: NodeId, message: Message) -> List<Action> {
 
   claim not result.any(action => action is :confirm(_, _))
 
+  // A summary is answered, with just those moves of the history that it doesn't cover.
+  claim if message is :summary(summary) and @is_in_step() {
+    is_answer(result, from, summary, @history.moves)
+  }
+
   // A message leaves the node with no news in it, and one with no news changes nothing.
   claim not @is_news(message)
   claim if not (old self).is_news(message) {
@@ -146,6 +180,19 @@ pub fn Node.receive(edit self, from: NodeId, message: Message) -> List<Action> {
       if missing.is_empty() { [] } else { [:send(to: from, :moves(missing))] }
     }
   }
+}
+
+// One message to the asker, or none if there's nothing to send.
+pub spec fn is_answer(actions: [Action], asker: NodeId, summary: Summary, held: [Move]) -> Bool {
+  if actions.is_empty() {
+    return every move in held { covers(summary, move) }
+  }
+
+  actions.size == 1
+    and actions[0] is :send(to, :moves(sent))
+    and to == asker
+    and (every move in held { covers(summary, move) or sent.has(move) })
+    and (every move in sent { held.has(move) and not covers(summary, move) })
 }
 
 // Nodes that are in step have no clash within their own history.
