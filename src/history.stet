@@ -41,6 +41,7 @@ pub fn History.count_before(self, stamp: Stamp) -> Size {
 pub fn History.append(edit self, take move: Move) {
   proved require every held in @moves { is_older(held.stamp, move.stamp) }
   claim @moves == old @moves + [old move]
+  claim (old @outcomes).is_prefix_of(@outcomes)
 
   proof arrangement.same_within(@arrangement.layout(), replayed(@moves), move.place, move.item)
   if @arrangement.would_loop(move.item, move.place) {
@@ -63,6 +64,13 @@ pub fn History.merge(edit self, arrivals: [Move]) {
     any move in @moves { move.stamp == arrival.stamp }
   }
 
+  // A move that's older than every arrival keeps its position and its outcome.
+  claim every i in 0..(old @moves).size {
+    if every arrival in arrivals { is_older((old @moves)[i].stamp, arrival.stamp) } {
+      i < @moves.size and @moves[i] == (old @moves)[i] and @outcomes[i] == (old @outcomes)[i]
+    }
+  }
+
   // Repeats change nothing.
   claim if arrivals.all(move => (old self).has(move.stamp)) { identical(self, old self) }
 
@@ -75,6 +83,7 @@ pub fn History.merge(edit self, arrivals: [Move]) {
 // Returns the moves that it undid, oldest first.
 fn History.undo_back_to(edit self, stamp: Stamp) -> List<Move> {
   claim old @moves == @moves + result
+  claim @outcomes.is_prefix_of(old @outcomes)
   claim @ends_before(stamp)
   claim every move in result { not is_older(move.stamp, stamp) }
 
@@ -92,7 +101,7 @@ fn History.undo_back_to(edit self, stamp: Stamp) -> List<Move> {
 
 fn History.replay(edit self, take pending: List<Move>) {
   proved require every move in pending { @ends_before(move.stamp) }
-  claim (old @moves).is_prefix_of(@moves)
+  claim (old @moves).is_prefix_of(@moves) and (old @outcomes).is_prefix_of(@outcomes)
   claim every move in @moves { (old @moves).has(move) or (old pending).has(move) }
   claim every wanted in old pending {
     any move in @moves { move.stamp == wanted.stamp }
@@ -121,6 +130,7 @@ fn History.ends_before(self, stamp: Stamp) -> Bool {
 fn History.undo_last(edit self) -> Move {
   require not @moves.is_empty()
   claim old @moves == @moves + [result]
+  claim @outcomes.is_prefix_of(old @outcomes)
 
   move = @moves.remove(@moves.size - 1)
   outcome = @outcomes.remove(@outcomes.size - 1)
@@ -129,6 +139,10 @@ fn History.undo_last(edit self) -> Move {
 }
 
 // The terms that claims use.
+
+pub spec fn History.skips(self, stamp: Stamp) -> Bool {
+  any i in 0..@moves.size { @moves[i].stamp == stamp and @outcomes[i] is :skipped }
+}
 
 // Oldest first, with no stamp twice.
 pub spec fn in_order(moves: [Move]) -> Bool {

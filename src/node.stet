@@ -1,10 +1,12 @@
 // The rules that each device follows. A node touches no disk, radio or clock itself: each event
 // returns a list of actions, which its host carries out in order. The power may fail between any
 // two of them, and then the host makes a new node from the journal, with `Node.start`.
+part proofs/node
+
 import ./arrangement { Item, Place }
 import ./history { History, Outcome }
 import ./inventory { Inventory, Summary, covers, is_honest }
-import ./moves { Move, NodeId, Stamp, is_consistent }
+import ./moves { Move, NodeId, Stamp, is_consistent, is_older }
 
 pub type Message =
   | moves(List<Move>)
@@ -162,6 +164,9 @@ pub fn Node.receive(edit self, from: NodeId, message: Message) -> List<Action> {
 
   claim not result.any(action => action is :confirm(_, _))
 
+  claim reports_changes(result, old @history, @history)
+  claim reports_come_last(result)
+
   // A summary is answered, with just those moves of the history that it doesn't cover.
   claim if message is :summary(summary) and @is_in_step() {
     is_answer(result, from, summary, @history.moves)
@@ -195,6 +200,41 @@ pub spec fn is_answer(actions: [Action], asker: NodeId, summary: Summary, held: 
     and (every move in sent { held.has(move) and not covers(summary, move) })
 }
 
+// The move at this position is skipped and wasn't before, or the other way around. One that's new
+// wasn't skipped before.
+pub spec fn is_rejudged(before: History, after: History, at: Int) -> Bool {
+  0 <= at < after.moves.size
+    and (after.outcomes[at] is :skipped) != before.skips(after.moves[at].stamp)
+}
+
+// Each move that's rejudged is reported, with its new outcome, and no other is.
+pub spec fn reports_changes(actions: [Action], before: History, after: History) -> Bool {
+  (every at in 0..after.moves.size {
+    if is_rejudged(before, after, at) { actions.has(:report(after.moves[at], after.outcomes[at])) }
+  })
+    and every action in actions {
+      if action is :report(move, outcome) {
+        any at in 0..after.moves.size {
+          after.moves[at] == move
+            and after.outcomes[at] == outcome
+            and is_rejudged(before, after, at)
+        }
+      }
+    }
+}
+
+// Only reports of later moves follow a report. So each is made once, and after all the saves, when
+// a crash can no longer take back what it says.
+pub spec fn reports_come_last(actions: [Action]) -> Bool {
+  every j in 0..actions.size {
+    every i in 0..j {
+      if actions[i] is :report(earlier, _) {
+        actions[j] is :report(later, _) and is_older(earlier.stamp, later.stamp)
+      }
+    }
+  }
+}
+
 // Nodes that are in step have no clash within their own history.
 pub proof fn in_step_is_consistent(node: Node) {
   require node.is_in_step()
@@ -216,12 +256,22 @@ fn Node.learn(edit self, arrivals: [Move]) -> List<Action> {
     @is_in_step()
   }
 
+  claim reports_changes(result, old @history, @history)
+  claim reports_come_last(result)
+
   proof moves.consistent_parts(@history.moves, arrivals)
   fresh = arrivals.filter(move => not @history.has(move.stamp))
   first_replayed = fresh.map(move => @history.count_before(move.stamp)).min() else return []
   was_skipped = skipped_from(@history, first_replayed)
   prove if is_consistent(@history.moves + arrivals) { is_consistent(@history.moves + fresh) }
   @remember(fresh)
+
+  prove every at in 0..@history.moves.size {
+    is_rejudged(old @history, @history, at)
+      == (at >= first_replayed and differs(@history, at, was_skipped))
+  } by {
+    only_replayed_are_rejudged(old @history, @history, first_replayed, was_skipped, at)
+  }
 
   fresh.map(move => Action.save(move)) + reports(@history, first_replayed, was_skipped)
 }
@@ -235,14 +285,24 @@ fn Node.remember(edit self, fresh: [Move]) {
 
   claim if (old self).is_in_step() and is_consistent(old @history.moves + fresh) { @is_in_step() }
 
+  claim every i in 0..(old @history.moves).size {
+    if every move in fresh { is_older((old @history.moves)[i].stamp, move.stamp) } {
+      is_untouched(old @history, @history, i)
+    }
+  }
+
   proof moves.consistent_parts(@history.moves, fresh)
   @history.merge(fresh)
   @inventory.add_all(fresh)
 }
 
 fn skipped_from(history: History, first: Size) -> Set<Stamp> {
+  claim are_skipped_in(result, history, first, history.moves.size)
+
   var skipped = Set<Stamp>()
   for at in first..history.moves.size {
+    invariant are_skipped_in(skipped, history, first, at)
+
     if history.outcomes[at] is :skipped { _ = skipped.add(history.moves[at].stamp) }
   }
 
@@ -251,9 +311,36 @@ fn skipped_from(history: History, first: Size) -> Set<Stamp> {
 
 fn reports(history: History, first: Size, was_skipped: Set<Stamp>) -> List<Action> {
   claim result.all(action => action is :report(_, _))
+  claim reports_come_last(result)
+  claim every at in first..history.moves.size {
+    if differs(history, at, was_skipped) {
+      result.has(:report(history.moves[at], history.outcomes[at]))
+    }
+  }
+
+  claim every action in result {
+    any at in first..history.moves.size {
+      action == :report(history.moves[at], history.outcomes[at])
+        and differs(history, at, was_skipped)
+    }
+  }
 
   var actions = List<Action>()
   for at in first..history.moves.size {
+    invariant reports_come_last(actions)
+    invariant every done in first..at {
+      if differs(history, done, was_skipped) {
+        actions.has(:report(history.moves[done], history.outcomes[done]))
+      }
+    }
+
+    invariant every action in actions {
+      any done in first..at {
+        action == :report(history.moves[done], history.outcomes[done])
+          and differs(history, done, was_skipped)
+      }
+    }
+
     move = history.moves[at]
     outcome = history.outcomes[at]
     if (outcome is :skipped) != was_skipped.has(move.stamp) { actions.push(:report(move, outcome)) }
