@@ -74,7 +74,10 @@ pub fn Node.record(edit self, item: Item, place: Place) -> List<Action> {
     and result[0] == :save(made)
     and result[1] == :confirm(made, outcome)
   claim every i in 2..result.size {
-    result[i] is :send(_, :moves(sent)) and sent.size == 1 and sent[0] == @history.moves.last()
+    result[i] is :send(to, :moves(sent))
+      and to < @node_count
+      and sent.size == 1
+      and sent[0] == @history.moves.last()
   }
 
   counter = (@history.moves.last()?.stamp.counter else 0) + 1
@@ -163,6 +166,7 @@ pub fn Node.receive(edit self, from: NodeId, message: Message) -> List<Action> {
   }
 
   claim not result.any(action => action is :confirm(_, _))
+  claim if message is :moves(_) { not result.any(action => action is :send(_, _)) }
 
   claim reports_changes(result, old @history, @history)
   claim reports_come_last(result)

@@ -1,0 +1,67 @@
+// Why a fleet's claims survive a crash between any two actions.
+part of fleet
+
+// What a host relies on when a node has become `next` and asked for these actions.
+spec fn is_safe_turn(devices: [Device], id: NodeId, next: Node, actions: [Action]) -> Bool {
+  if id >= devices.size { return false }
+  journal = devices[id].journal
+  next.id == id
+    and next.node_count == devices.size
+    and next.is_in_step()
+    and (every move in journal { next.history.moves.has(move) })
+    and (every move in next.history.moves { journal.has(move) or actions.has(:save(move)) })
+    and (every at in 0..actions.size { is_safe_action(devices, id, next, actions, at) })
+}
+
+// An action may rely on the saves before it, since no crash can come between and undo them.
+spec fn is_safe_action(
+  devices: [Device],
+  id: NodeId,
+  next: Node,
+  actions: [Action],
+  at: Int,
+) -> Bool {
+  if id >= devices.size or not 0 <= at < actions.size { return false }
+  journal = devices[id].journal
+  match actions[at] {
+    :save(move) =>
+      next.history.moves.has(move) and (move.stamp.node == id or author_has(devices, move))
+    :confirm(move, _) => move.stamp.node == id and actions[..at].has(:save(move))
+    :report(_, _) => true
+    :send(to, :moves(carried)) => to < devices.size
+      and every move in carried { journal.has(move) or actions[..at].has(:save(move)) }
+    :send(to, :summary(summary)) => to < devices.size and is_honest(summary, journal)
+  }
+}
+
+// Two moves that clash would have the same author, whose history can't hold both.
+proof fn authors_rule_out_clashes(fleet: Fleet, made: [Move]) {
+  require every move in made { author_has(fleet.devices, move) }
+  claim is_consistent(made)
+
+  prove every device in fleet.devices { is_consistent(device.node.history.moves) } by {
+    node.in_step_is_consistent(device.node)
+  }
+}
+
+proof fn stays_truthful(packet: Packet, before: [Device], after: [Device]) {
+  require is_truthful(packet, before), keeps_journals(before, after)
+  claim is_truthful(packet, after)
+}
+
+proof fn is_sent_truthfully(
+  packet: Packet,
+  before: [Device],
+  after: [Device],
+  next: Node,
+  actions: [Action],
+  done: Size,
+) {
+  require is_safe_turn(before, packet.from, next, actions), keeps_journals(before, after)
+  require done <= actions.size, actions[..done].has(:send(packet.to, packet.message))
+  require every action in actions[..done] {
+    if action is :save(move) { after[packet.from].journal.has(move) }
+  }
+
+  claim is_truthful(packet, after)
+}
