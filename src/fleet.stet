@@ -8,7 +8,8 @@
 part proofs/fleet
 
 import ./arrangement { Item, Place }
-import ./inventory { is_honest }
+import ./history { History }
+import ./inventory { Summary, covers, is_honest }
 import ./moves { Move, NodeId, is_consistent }
 import ./network { Packet }
 import ./node { Action, Node }
@@ -56,6 +57,11 @@ pub fn Fleet.new(node_count: Size) -> Fleet {
 pub fn Fleet.record(edit self, id: NodeId, item: Item, place: Place, crash: Crash) {
   proved require id < @devices.size
 
+  // No move is refused.
+  claim if crash is none {
+    any move in @confirmed[(old @confirmed).size..] { move.item == item and move.place == place }
+  }
+
   var next = @devices[id].node
   actions = next.record(item, place)
   @carry_out(id, next, actions, crash)
@@ -63,6 +69,13 @@ pub fn Fleet.record(edit self, id: NodeId, item: Item, place: Place, crash: Cras
 
 pub fn Fleet.fire_timer(edit self, id: NodeId, crash: Crash) {
   proved require id < @devices.size
+  claim makes_no_move(old @devices, @devices)
+  claim if crash is none and @devices.size > 1 {
+    @sent.last() is some(question)
+      and question.from == id
+      and question.message is :summary(_)
+      and comes_nearer(old @devices, @devices, id, asked: question.to)
+  }
 
   var next = @devices[id].node
   actions = next.on_timer()
@@ -72,11 +85,35 @@ pub fn Fleet.fire_timer(edit self, id: NodeId, crash: Crash) {
 // Delivers a copy of the packet at this position in `sent`.
 pub fn Fleet.deliver(edit self, at: Size, crash: Crash) {
   proved require at < @sent.size
+  claim makes_no_move(old @devices, @devices)
+  claim if crash is none { keeps_turns(old @devices, @devices) }
+
+  // Moves that get through are kept.
+  claim if crash is none and (old @sent)[at].message is :moves(carried) {
+    every move in carried { @devices[(old @sent)[at].to].journal.has(move) }
+  }
+
+  // A summary that gets through, however late, is answered with all that its sender still lacks.
+  claim if crash is none and (old @sent)[at].message is :summary(_) {
+    every move in (old @devices)[(old @sent)[at].to].journal {
+      @devices[(old @sent)[at].from].journal.has(move)
+        or (@sent.size > (old @sent).size
+          and brings(@sent[@sent.size - 1], move, (old @sent)[at].from))
+    }
+  }
 
   packet = copy @sent[at]
   var next = @devices[packet.to].node
   if packet.message is :moves(arrivals) {
     proof authors_rule_out_clashes(self, next.history.moves + arrivals)
+  }
+
+  if packet.message is :summary(summary) {
+    prove every move in next.history.moves {
+      if covers(summary, move) { @devices[packet.from].journal.has(move) }
+    } by {
+      covered_means_held(self, packet.from, summary, move)
+    }
   }
 
   actions = next.receive(packet.from, packet.message)
@@ -89,9 +126,78 @@ pub fn Fleet.restart(edit self, id: NodeId) {
   @carry_out(id, @devices[id].node, [], crash: 0)
 }
 
+// Fires a device's timer, and gets its question and the answer through. Returns who was asked.
+fn Fleet.ask_next_peer(edit self, id: NodeId) -> NodeId {
+  proved require id < @devices.size and @devices.size > 1
+  claim makes_no_move(old @devices, @devices)
+  claim comes_nearer(old @devices, @devices, id, asked: result)
+  claim result < @devices.size and has_all_of(@devices[id], (old @devices)[result])
+
+  @fire_timer(id, crash: none)
+  question_at = @sent.size - 1
+  peer = @sent[question_at].to
+  @deliver(question_at, crash: none)
+  if @sent.size > question_at + 1 { @deliver(@sent.size - 1, crash: none) }
+  peer
+}
+
+// Lets one device's messages get through, for as many timers as it has peers.
+pub fn Fleet.catch_up(edit self, id: NodeId) {
+  proved require id < @devices.size
+  claim makes_no_move(old @devices, @devices)
+  claim every peer in old @devices { has_all_of(@devices[id], peer) }
+
+  for left in reverse 1..@devices.size {
+    invariant keeps_journals(old @devices, @devices) and makes_no_move(old @devices, @devices)
+    invariant (old @sent).is_prefix_of(@sent) and (old @confirmed).is_prefix_of(@confirmed)
+    invariant every peer in 0..@devices.size {
+      has_all_of(@devices[id], (old @devices)[peer])
+        or (peer != id and @devices[id].node.timers_until(peer) < left)
+    }
+
+    _ = @ask_next_peer(id)
+  }
+}
+
+// Rule 1: whatever went wrong before, once messages get through, every device has every move, and
+// they all show the same arrangement and skip the same moves.
+pub fn Fleet.settle(edit self) {
+  claim every device in @devices {
+    every move: Move {
+      device.node.history.moves.has(move) == (old self).has_seen(move)
+    }
+  }
+
+  claim every a in @devices {
+    every b in @devices { show_the_same(a.node.history, b.node.history) }
+  }
+
+  for id in 0..@devices.size {
+    invariant keeps_journals(old @devices, @devices) and makes_no_move(old @devices, @devices)
+    invariant (old @sent).is_prefix_of(@sent) and (old @confirmed).is_prefix_of(@confirmed)
+    invariant every done in 0..id {
+      every peer in old @devices { has_all_of(@devices[done], peer) }
+    }
+
+    @catch_up(id)
+  }
+
+  proof caught_up_devices_agree(old self, self)
+}
+
 // Does what a node asked for. `next` is that node after the event, which a crash throws away.
 fn Fleet.carry_out(edit self, id: NodeId, take next: Node, actions: [Action], crash: Crash) {
   proved require id < @devices.size and is_safe_turn(@devices, id, next, actions)
+  claim every other in 0..@devices.size {
+    other == id or identical(@devices[other], (old @devices)[other])
+  }
+
+  claim every move in @devices[id].journal { (old next).history.moves.has(move) }
+  claim if crash is none {
+    identical(@devices[id].node, old next)
+      and @sent == old @sent + packets_in(actions, id)
+      and @confirmed == old @confirmed + confirmations_in(actions)
+  }
 
   done = actions.first_items(crash else actions.size)
   journal = @devices[id].journal + saves_in(done)
@@ -130,6 +236,10 @@ fn packets_in(actions: [Action], from: NodeId) -> List<Packet> {
     packet.from == from and actions.has(:send(packet.to, packet.message))
   }
 
+  claim if actions.size == 1 and actions[0] is :send(to, message) {
+    result.size == 1 and identical(result[0], Packet { from, to, message })
+  }
+
   actions.filter_map(action => {
     if action is :send(to, message) { Packet { from, to, message } } else { none }
   })
@@ -162,6 +272,45 @@ pub spec fn keeps_journals(before: [Device], after: [Device]) -> Bool {
   before.size == after.size and every id in 0..before.size {
     every move in before[id].journal { after[id].journal.has(move) }
   }
+}
+
+pub spec fn makes_no_move(before: [Device], after: [Device]) -> Bool {
+  every device in after {
+    every move in device.journal { author_has(before, move) }
+  }
+}
+
+pub spec fn has_all_of(device: Device, peer: Device) -> Bool {
+  every move in peer.journal { device.journal.has(move) }
+}
+
+pub spec fn brings(packet: Packet, move: Move, to: NodeId) -> Bool {
+  packet.to == to and packet.message is :moves(carried) and carried.has(move)
+}
+
+// For each of a device's peers but the one that it asked, the turn to be asked is nearer.
+pub spec fn comes_nearer(before: [Device], after: [Device], id: NodeId, asked: NodeId) -> Bool {
+  id < before.size and id < after.size and every peer in 0..after.size {
+    peer == id
+      or peer == asked
+      or after[id].node.timers_until(peer) < before[id].node.timers_until(peer)
+  }
+}
+
+pub spec fn keeps_turns(before: [Device], after: [Device]) -> Bool {
+  before.size == after.size and every id in 0..after.size {
+    every peer in 0..after.size {
+      after[id].node.timers_until(peer) == before[id].node.timers_until(peer)
+    }
+  }
+}
+
+pub spec fn show_the_same(a: History, b: History) -> Bool {
+  a.moves == b.moves
+    and (every item: Item {
+      a.arrangement.layout().get(item) == b.arrangement.layout().get(item)
+    })
+    and (every i in 0..a.moves.size { a.outcomes[i] == b.outcomes[i] })
 }
 
 // The move is in a history, a journal or a message, or was confirmed to someone.

@@ -26,3 +26,25 @@ test "messages arrive out of order, twice, and after their sender has restarted"
   fleet.deliver(0, crash: 1)
   expect fleet.items_on(1) == ["vase", "lamp"]
 }
+
+test "settling spreads a move that was saved, but never confirmed or sent" {
+  var fleet = Fleet.new(3)
+  fleet.record(0, "tray", "crate", crash: 1)
+  fleet.record(2, "crate", "tray", crash: none)
+  fleet.fire_timer(1, crash: none)
+  fleet.settle()
+  for id, device in fleet.devices {
+    expect fleet.items_on(id) == ["tray", "crate"]
+    expect device.node.history.outcomes == [:applied(from: none), :skipped]
+  }
+}
+
+test "a summary that's out of date is still answered with what its sender lacks" {
+  var fleet = Fleet.new(2)
+  fleet.fire_timer(0, crash: none)
+  fleet.restart(0)
+  fleet.record(1, "vase", "tray", crash: 2)
+  fleet.deliver(0, crash: none)
+  fleet.deliver(1, crash: none)
+  expect fleet.items_on(0) == ["vase"]
+}

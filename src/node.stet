@@ -176,6 +176,8 @@ pub fn Node.receive(edit self, from: NodeId, message: Message) -> List<Action> {
     is_answer(result, from, summary, @history.moves)
   }
 
+  claim every peer: NodeId { @timers_until(peer) == (old self).timers_until(peer) }
+
   // A message leaves the node with no news in it, and one with no news changes nothing.
   claim not @is_news(message)
   claim if not (old self).is_news(message) {

@@ -65,3 +65,37 @@ proof fn is_sent_truthfully(
 
   claim is_truthful(packet, after)
 }
+
+// The asker has a move with that author and serial, and no other move can have them.
+proof fn covered_means_held(fleet: Fleet, asker: NodeId, summary: Summary, move: Move) {
+  require asker < fleet.devices.size, is_honest(summary, fleet.devices[asker].journal)
+  require author_has(fleet.devices, move), covers(summary, move)
+  claim fleet.devices[asker].journal.has(move)
+
+  prove inventory.has_serial(fleet.devices[asker].journal, move.stamp.node, move.serial)
+  prove every held in fleet.devices[asker].journal { not moves.clash(held, move) } by {
+    authors_rule_out_clashes(fleet, [held, move])
+  }
+}
+
+proof fn caught_up_devices_agree(before: Fleet, after: Fleet) {
+  require makes_no_move(before.devices, after.devices)
+  require every device in after.devices {
+    every peer in before.devices { has_all_of(device, peer) }
+  }
+
+  claim every device in after.devices {
+    every move: Move { device.node.history.moves.has(move) == before.has_seen(move) }
+  }
+
+  claim every a in after.devices {
+    every b in after.devices { show_the_same(a.node.history, b.node.history) }
+  }
+
+  prove every move: Move { before.has_seen(move) == author_has(before.devices, move) }
+  prove every a in after.devices {
+    every b in after.devices { show_the_same(a.node.history, b.node.history) }
+  } by {
+    history.same_moves_same_arrangement(a.node.history, b.node.history)
+  }
+}
