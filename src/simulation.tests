@@ -1,9 +1,12 @@
-// Notes each confirmation, as a staff member would.
-type Staff { confirmed: List<Move> = [] }
+import ./moves { Stamp }
+
+// Notes each confirmation, as a staff member would, and all else that happens.
+type Staff { confirmed: List<Move> = [], events: List<Event> = [] }
 
 Staff is Watcher {
   fn see(edit self, _now: Int, event: Event) {
     if event is :confirmed(_, move, _) { @confirmed.push(move) }
+    @events.push(event)
   }
 }
 
@@ -145,6 +148,82 @@ test "whatever fails, no node shows a loop or loses a confirmed move, and all ag
   }
 }
 
+// The proofs in fleet.stet assume this of a host.
+test "whatever fails, a journal has just its node's moves, and a stamp names one move" (
+  steps: List<Step>,
+  seed: Int,
+) {
+  var simulation = Simulation.new(3, seed), named = Map<Stamp, Move>()
+  simulation.set_conditions(Conditions { loss: 30, repeat: 30, max_delay: 60 })
+  for step in steps {
+    journals = simulation.devices.map(device => device.journal)
+    simulation.take_step(step)
+    for id, device in simulation.devices {
+      expect device.journal.first_items(journals[id].size) == journals[id]
+      for move in device.journal { expect named.get_or_insert(move.stamp, move) == move }
+      running = device.node else continue
+      expect device.journal.sorted_by(move => (move.stamp.counter, move.stamp.node))
+        == running.history.moves
+    }
+  }
+
+  for event in Watcher.events {
+    if event is :delivered(packet) | :lost(packet) and packet.message is :moves(carried) {
+      expect carried.all(move => simulation.devices[packet.from].journal.has(move))
+    }
+  }
+}
+
+fn skipped_stamps(history: History) -> Set<Stamp> {
+  var stamps = Set<Stamp>()
+  for at, move in history.moves {
+    if history.outcomes[at] is :skipped { _ = stamps.add(move.stamp) }
+  }
+
+  stamps
+}
+
+test "staff who follow the reports know just which moves their device skips" (
+  steps: List<Step>,
+  seed: Int,
+) {
+  var simulation = Simulation.new(3, seed), told = List.filled(3, Set<Stamp>()), heard = 0
+  simulation.set_conditions(Conditions { loss: 30, repeat: 30, max_delay: 60 })
+  for step in steps {
+    simulation.take_step(step)
+    for event in Watcher.events[heard..] {
+      match event {
+        :confirmed(id, move, :skipped) | :rejudged(id, move, :skipped) =>
+          expect told[id].add(move.stamp)
+        :rejudged(id, move, :applied(_)) => expect told[id].swap_remove(move.stamp)
+        // A crash may have cut a report off, so they read the history.
+        :restarted(id, _) => told[id] = skipped_stamps(simulation.history_on(id))
+        else => {}
+      }
+    }
+
+    heard = Watcher.events.size
+    for id, device in simulation.devices {
+      if device.node is some(running) { expect told[id] == skipped_stamps(running.history) }
+    }
+  }
+}
+
+test "a report follows the saves, and a restart doesn't make it again" {
+  action_count = each(0..=3)
+  var simulation = Simulation.new(2, 1)
+  simulation.set_online(0, false)
+  simulation.record(0, "box", "box")
+  simulation.record(0, "vase", "tray")
+  simulation.set_online(0, true)
+  simulation.crash_after(1, 1 + action_count)  // Its question comes first.
+  simulation.wait(10)
+  simulation.restart(1)
+  expect simulation.history_on(1).moves.size == min(action_count, 2)
+  expect Watcher.events.count(event => event is :rejudged(1, _, _))
+    == if action_count == 3 { 1 } else { 0 }
+}
+
 test "the timers alone bring nodes to agree, on a network that stays bad" {
   var simulation = Simulation.new(5, each(0..20))
   simulation.set_conditions(Conditions { loss: 60, repeat: 50, max_delay: 120 })
@@ -169,7 +248,7 @@ test "the audit notices nodes that disagree" {
   // Each journal is given a different move with the same stamp.
   var simulation = Simulation.new(2, 1)
   for id, item in ["vase", "lamp"] {
-    stamp = moves.Stamp { counter: 1, node: 0 }
+    stamp = Stamp { counter: 1, node: 0 }
     simulation.devices[id].journal.push(Move { stamp, serial: 0, item, place: "tray" })
     simulation.restart(id)
   }
@@ -179,7 +258,7 @@ test "the audit notices nodes that disagree" {
 
 test "the audit notices a confirmed move that every node lacks" {
   var simulation = Simulation.new(2, 1)
-  stamp = moves.Stamp { counter: 1, node: 1 }
+  stamp = Stamp { counter: 1, node: 1 }
   simulation.devices[1].confirmed.push(Move { stamp, serial: 0, item: "vase", place: "tray" })
   expect simulation.settle() fails :lost_move(0, _)
 }
