@@ -75,6 +75,27 @@ test "a move that was confirmed just before a crash reaches the other node" with
   })
 }
 
+test "a device that crashes misses a move, and catches up after its restart" with scenarios {
+  input = """
+    nodes ann bob
+    crash bob
+    move ann vase into tray
+    wait 1s
+    restart bob
+    wait 9s
+    history bob
+    """
+  with_tool(() => {
+    expect run_command("run", input: input) == printed("""
+      0:00:00 bob crashes
+      0:00:00 ann confirms 1@ann vase into tray
+      0:00:01 bob restarts with 0 moves
+      0:00:10 bob has 1 move, 0 skipped
+        1@ann vase into tray
+      """)
+  })
+}
+
 test "a trace shows repeated and lost messages" with scenarios {
   input =
     "nodes ann bob\nnetwork repeat 100%\nmove ann box into box\nwait 1s\nnetwork loss 100%\nwait 9s"

@@ -88,6 +88,66 @@ test "a device that's down records nothing" {
   expect Watcher.confirmed.is_empty() and simulation.history_on(0).moves.is_empty()
 }
 
+type Mishap = none_at_all | offline | down | restarted_while_offline
+
+fn Simulation.suffer(edit self, id: NodeId, mishap: Mishap) {
+  match mishap {
+    :none_at_all => {}
+    :offline => @set_online(id, false)
+    :down => @crash(id)
+    :restarted_while_offline => {
+      @set_online(id, false)
+      @restart(id)
+    }
+  }
+}
+
+test "a message on its way needs its receiver, and not its sender" {
+  (sender, receiver) = (each(Mishap.all), each(Mishap.all))
+  var simulation = Simulation.new(2, 1)
+  simulation.record(0, "vase", "tray")
+  simulation.suffer(0, sender)
+  simulation.suffer(1, receiver)
+  simulation.wait(1)
+  expect simulation.devices[1].journal.size == if receiver == :none_at_all { 1 } else { 0 }
+}
+
+test "what's sent while offline is lost, even if the sender is back before it would arrive" {
+  var simulation = Simulation.new(2, 1)
+  simulation.set_online(0, false)
+  simulation.record(0, "vase", "tray")
+  simulation.set_online(0, true)
+  simulation.wait(9)
+  expect simulation.history_on(1).moves.is_empty()
+}
+
+test "a restart crashes a running device first" {
+  var simulation = Simulation.new(1, 1)
+  simulation.restart(0)
+  expect Watcher.events == [:crashed(0), :restarted(0, move_count: 0)]
+}
+
+test "a crash, a restart and settling each cancel a crash that's still to come" {
+  var simulation = Simulation.new(1, 1)
+  simulation.crash_after(0, 0)
+  match each("crash", "restart", "settle") {
+    "crash" => simulation.crash(0)
+    "restart" => simulation.restart(0)
+    else => simulation.settle()
+  }
+
+  expect simulation.devices[0].actions_before_crash is none
+}
+
+test "settling leaves every device online, and the network as bad as it was" {
+  var simulation = Simulation.new(2, 1)
+  simulation.set_conditions(Conditions { loss: 100 })
+  simulation.set_online(1, false)
+  simulation.settle()
+  expect simulation.devices.all(device => device.is_online)
+  expect simulation.network.conditions == Conditions { loss: 100 }
+}
+
 type Who = Int where 0 <= it < 3
 type Thing = vase | tray | crate | room
 
