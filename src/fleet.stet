@@ -149,7 +149,6 @@ pub fn Fleet.catch_up(edit self, id: NodeId) {
 
   for left in reverse 1..@devices.size {
     invariant keeps_journals(old @devices, @devices) and makes_no_move(old @devices, @devices)
-    invariant (old @sent).is_prefix_of(@sent) and (old @confirmed).is_prefix_of(@confirmed)
     invariant every peer in 0..@devices.size {
       has_all_of(@devices[id], (old @devices)[peer])
         or (peer != id and @devices[id].node.timers_until(peer) < left)
@@ -174,7 +173,6 @@ pub fn Fleet.settle(edit self) {
 
   for id in 0..@devices.size {
     invariant keeps_journals(old @devices, @devices) and makes_no_move(old @devices, @devices)
-    invariant (old @sent).is_prefix_of(@sent) and (old @confirmed).is_prefix_of(@confirmed)
     invariant every done in 0..id {
       every peer in old @devices { has_all_of(@devices[done], peer) }
     }

@@ -89,20 +89,7 @@ pub fn Inventory.add_all(edit self, moves: [Move]) {
     }
   }
 
-  for at, move in moves {
-    invariant if is_consistent(moves) {
-      every added in moves[..at] { @has(added) }
-    }
-
-    invariant every author: NodeId {
-      every serial: Size {
-        @find(author, serial) == (old self).find(author, serial)
-          or (@find(author, serial) is some(added) and moves.has(added))
-      }
-    }
-
-    @add(move)
-  }
+  for move in moves { @add(move) }
 }
 
 pub fn Inventory.next_serial(self, author: NodeId) -> Size {

@@ -307,8 +307,6 @@ fn skipped_from(history: History, first: Size) -> Set<Stamp> {
 
   var skipped = Set<Stamp>()
   for at in first..history.moves.size {
-    invariant are_skipped_in(skipped, history, first, at)
-
     if history.outcomes[at] is :skipped { _ = skipped.add(history.moves[at].stamp) }
   }
 
@@ -333,13 +331,6 @@ fn reports(history: History, first: Size, was_skipped: Set<Stamp>) -> List<Actio
 
   var actions = List<Action>()
   for at in first..history.moves.size {
-    invariant reports_come_last(actions)
-    invariant every done in first..at {
-      if differs(history, done, was_skipped) {
-        actions.has(:report(history.moves[done], history.outcomes[done]))
-      }
-    }
-
     invariant every action in actions {
       any done in first..at {
         action == :report(history.moves[done], history.outcomes[done])

@@ -39,9 +39,7 @@ proof fn authors_rule_out_clashes(fleet: Fleet, made: [Move]) {
   require every move in made { author_has(fleet.devices, move) }
   claim is_consistent(made)
 
-  prove every device in fleet.devices { is_consistent(device.node.history.moves) } by {
-    node.in_step_is_consistent(device.node)
-  }
+  prove every device in fleet.devices { is_consistent(device.node.history.moves) }
 }
 
 proof fn stays_truthful(packet: Packet, before: [Device], after: [Device]) {
