@@ -19,6 +19,9 @@
    afresh on every replay.
 5. A move that was confirmed to me stays in the history, even if my device crashes.
 6. A repeated message changes nothing.
+7. A timestamp names one move for good, even across crashes.
+8. `now skips` and `now applies` name just the moves that are newly skipped or no longer skipped,
+   and only once the moves that caused that are saved.
 
 ## Other rules
 - Names are compared exactly, so `Vase` and `vase` are two items. One with a control character in
@@ -30,6 +33,7 @@
 - A message is lost if its sender is offline when it's sent, or if its receiver is offline or down
   when it arrives. One that's on its way outlives a crash of its sender.
 - A repeated summary is answered again, since the first answer may have been lost.
+- A device that restarts begins its round of peers again, with the one named after it.
 - A restart doesn't report skipped moves again, even if a crash cut a report off. `history` has them.
 - `restart` on a running device crashes it first, and leaves it online or offline as it was.
 - `crash`, `restart` and `settle` each cancel a `crash … after` that hasn't happened yet.

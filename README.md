@@ -53,23 +53,42 @@ skip or a replay turns against one, and `now applies` when a skipped move takes 
 
 ## What's proved, and what isn't
 
-Proved, for a node's rules (src/node.stet and the modules that it imports):
-- A node's arrangement is what its moves give in timestamp order. A move is skipped exactly when it
+Proved, for one node (src/node.stet and the modules that it imports):
+- Timestamps are ordered by counter and then by node, so two different ones never tie.
+- A node's arrangement is what its moves give in that order. A move is skipped exactly when it
   would put a container inside itself, given the older moves that the node knows now.
 - Two nodes that know the same moves have the same arrangement, and skip the same moves.
 - Each item has one place, which leads out to the top level, so no container is inside itself.
-- A node asks for a new move to be saved before it's confirmed or sent, and for each move that it
-  learns to be saved too. No message removes a move, and a restarted node has a move for every
-  timestamp that it saved, and none that it didn't save.
-- A node remembers every move that it receives, and a message with no new move changes nothing in it.
-- Each node files its moves in an inventory, for catching up. The moves that one inventory picks in
-  answer to another's summary include all that it has and the other lacks.
+- A new move takes effect at once unless it's skipped. The node asks for it to be saved before it's
+  confirmed or sent, and for each move that it learns to be saved too.
+- No message removes a move, and a message with no new move changes nothing in the node.
+- When a message arrives, a node reports just the moves that it newly skips or no longer skips. It
+  reports each once, with its new outcome, oldest first and after all the saves.
+- A node that keeps running asks each of its peers within as many timers as it has peers.
+
+Proved, for any number of nodes together, whatever messages are lost, delayed or repeated, and with
+a crash between any two actions (src/fleet.stet):
+- A timestamp names one move for good, in every history, journal, message and confirmation.
+- A move is confirmed unless its device crashes first. It then stays in that device's history, with
+  its item and its place, through any later crash.
+- After every event and every restart, a device's history has just the moves in its journal.
+- Unless its receiver crashes while handling it, a message of moves is kept whole, and a summary,
+  however late, is answered with every move that the receiver has and the sender still lacks.
+- Once messages get through, every device has every move that any device saved, and they all show
+  the same arrangement and skip the same moves. That holds whatever went wrong before.
+
+Where the proofs stop:
+- The second list is proved of a model, which runs the real nodes but stands in for their hosts and
+  the network. It assumes that a host does a node's actions in order, that a disk saves each move
+  whole or not at all and never loses one, and that no message is altered or forged.
+- "Once messages get through" means that each device in turn asks each of its peers and gets the
+  answers, with no new move or crash meanwhile. Agreement in the end under other timings is only
+  tested.
+- The claims are about calls that return. That no call panics or runs forever is only tested.
 
 Checked on every run: a restarted device has all the moves that it confirmed, and after `settle`
 all nodes have the same history and arrangement, with every confirmed move.
 
-Only tested: that a node's inventory keeps up with its history and its answers are sent, that no
-timestamp is used twice across crashes, and so that all nodes come to know the same moves. So are
-the reports of skipped moves, the simulator, the scripts and the printing. The simulated disk saves
-each move whole or not at all, and never loses one.
-The proofs take the order of timestamps from the code, so that order is only tested too.
+Only tested: the simulator, including that it's such a host as the model assumes, and the scripts
+and the printing. So are two things that only affect how soon nodes agree and how much they send:
+that a new move goes to every peer at once, and that a node's summary covers all that it could.
