@@ -124,6 +124,13 @@ test "a script is read from a file, and nothing runs if it has a mistake" with s
   })
 }
 
+test "a script whose lines end with CR alone is refused, and doesn't pass unplayed" with scenarios {
+  with_tool(() => {
+    expect run_command("run", input: "nodes ann bob  # two\rmove ann vase into tray\rsettle\r")
+      == refused("line 1: a line has to end with LF or CR LF")
+  })
+}
+
 test "a generated script settles, and the same seed repeats a run" with scenarios {
   with_tool(() => {
     input = run_command("generate --seed {each(1..4)} --nodes 4 --moves 60").stdout
