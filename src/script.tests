@@ -41,6 +41,38 @@ test "a script that was saved on Windows is read" {
   expect parse("\u{feff}nodes ann\r\nshow ann\r\n").commands == [:show(0)]
 }
 
+// All that Unicode counts as ending a line.
+table Ending          | text: Str  | is_allowed: Bool {
+  lf                  | "\n"       | true
+  cr_lf               | "\r\n"     | true
+  cr                  | "\r"       | false
+  vertical_tab        | "\u{b}"    | false
+  form_feed           | "\u{c}"    | false
+  next_line           | "\u{85}"   | false
+  line_separator      | "\u{2028}" | false
+  paragraph_separator | "\u{2029}" | false
+}
+
+// Each of these ends a line, and a command follows it.
+data Break { has_comment: Bool, ending: Ending }
+
+test "however its lines end, a script has all its commands, or is refused at the first odd end" (
+  breaks: List<Break>,
+) {
+  var text = "nodes ann", commands = List<Command>()
+  for seconds, line_break in breaks {
+    if line_break.has_comment { text.add("  # a comment") }
+    text.add("{line_break.ending.text}wait {seconds}s")
+    commands.push(:wait(seconds))
+  }
+
+  if breaks.find_where(line_break => not line_break.ending.is_allowed) is some(at) {
+    expect mistake_in(text).starts_with("{at + 1}: ")
+  } else {
+    expect parse(text) == Script { names: ["ann"], commands }
+  }
+}
+
 fn mistake_in(text: Str) -> Text {
   _ = parse(text) catch mistake { return "{mistake.line_number}: {mistake.message}" }
   "no mistake"
