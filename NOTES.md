@@ -26,6 +26,7 @@
 ## Other rules
 - Names are compared exactly, so `Vase` and `vase` are two items. One with a control character in
   it is a mistake.
+- A line ends with LF or CR LF. Any other line break within a line is a mistake, even in a comment.
 - A script is read in full first, so nothing runs if any line has a mistake.
 - A time in a script is at most 4,294,967,295 seconds, which is about 136 years.
 - A move on a device that's down isn't recorded. The run says so, and goes on.

@@ -42,6 +42,10 @@ pub fn parse(text: Str) -> Script {
   var ids = Map<Text, NodeId>(), commands = List<Command>()
   for index, line in text.trim_prefix("\u{feff}").lines() {
     {
+      if has_odd_break(line) {
+        fail Problem { message: "a line has to end with LF or CR LF" }
+      }
+
       words = words_of(line)
       if words.is_empty() { continue }
       if ids.is_empty() {
@@ -56,6 +60,11 @@ pub fn parse(text: Str) -> Script {
 
   if ids.is_empty() { fail Mistake { line_number: 1, message: nodes_come_first } }
   Script { names: ids.keys(), commands }
+}
+
+// An editor may show such a line as two, and its second half would pass for a comment or for names.
+fn has_odd_break(line: Str) -> Bool {
+  line.trim().chars.any(c => c is '\r' | '\u{b}' | '\u{c}' | '\u{85}' | '\u{2028}' | '\u{2029}')
 }
 
 // A comment begins with a word, so that a name such as tray#4 isn't cut short.

@@ -41,6 +41,10 @@ test "a script that was saved on Windows is read" {
   expect parse("\u{feff}nodes ann\r\nshow ann\r\n").commands == [:show(0)]
 }
 
+test "a stray CR or a page break between lines hides nothing, and is passed over" {
+  expect parse("nodes ann\r\r\n\u{c}\n\rshow ann\r").commands == [:show(0)]
+}
+
 // All that Unicode counts as ending a line.
 table Ending          | text: Str  | is_allowed: Bool {
   lf                  | "\n"       | true
