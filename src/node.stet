@@ -80,6 +80,9 @@ pub fn Node.record(edit self, item: Item, place: Place) -> List<Action> {
       and sent[0] == @history.moves.last()
   }
 
+  // However busy its staff are, no peer's turn to be asked is put off.
+  claim every peer: NodeId { @timers_until(peer) == (old self).timers_until(peer) }
+
   counter = (@history.moves.last()?.stamp.counter else 0) + 1
   move = Move {
     stamp: Stamp { counter, node: @id },
