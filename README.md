@@ -60,7 +60,7 @@ Proved, for one node (src/node.stet and the modules that it imports):
 - Two nodes that know the same moves have the same arrangement, and skip the same moves.
 - Each item has one place, which leads out to the top level, so no container is inside itself.
 - A new move takes effect at once unless it's skipped. The node asks for it to be saved before it's
-  confirmed or sent, and for each move that it learns to be saved too.
+  confirmed and sent to every peer, and for each move that it learns to be saved too.
 - No message removes a move, and a message with no new move changes nothing in the node.
 - When a message arrives, a node reports just the moves that it newly skips or no longer skips. It
   reports each once, with its new outcome, oldest first and after all the saves.
@@ -72,6 +72,7 @@ a crash between any two actions (src/fleet.stet):
 - A move is confirmed unless its device crashes first. It then stays in that device's history, with
   its item and its place, through any later crash.
 - After every event and every restart, a device's history has just the moves in its journal.
+- A node's summary covers each device's moves just as far as the first one that the node lacks.
 - Unless its receiver crashes while handling it, a message of moves is kept whole, and a summary,
   however late, is answered with every move that the receiver has and the sender still lacks.
 - Once messages get through, every device has every move that any device saved, and they all show
@@ -90,5 +91,4 @@ Checked on every run: a restarted device has all the moves that it confirmed, an
 all nodes have the same history and arrangement, with every confirmed move.
 
 Only tested: the simulator, including that it's such a host as the model assumes, and the scripts
-and the printing. So are two things that only affect how soon nodes agree and how much they send:
-that a new move goes to every peer at once, and that a node's summary covers all that it could.
+and the printing.

@@ -5,7 +5,7 @@ part proofs/node
 
 import ./arrangement { Item, Place }
 import ./history { History, Outcome }
-import ./inventory { Inventory, Summary, covers, is_honest }
+import ./inventory { Inventory, Summary, covers, has_serial, is_honest }
 import ./moves { Move, NodeId, Stamp, is_consistent, is_older }
 
 pub type Message =
@@ -80,6 +80,10 @@ pub fn Node.record(edit self, item: Item, place: Place) -> List<Action> {
       and sent[0] == @history.moves.last()
   }
 
+  // Every peer is sent the move at once.
+  claim @history.moves.last() is some(made)
+    and every peer in 0..@node_count { peer == @id or result.has(:send(to: peer, :moves([made]))) }
+
   // However busy its staff are, no peer's turn to be asked is put off.
   claim every peer: NodeId { @timers_until(peer) == (old self).timers_until(peer) }
 
@@ -117,6 +121,15 @@ pub fn Node.on_timer(edit self) -> List<Action> {
       and to < @node_count
       and to != @id
       and (not @is_in_step() or is_honest(summary, @history.moves))
+  }
+
+  // Nor does the summary stop short, which would have peers send the same moves again and again.
+  claim every action in result {
+    if @is_in_step() and action is :send(_, :summary(summary)) {
+      every author: NodeId {
+        not has_serial(@history.moves, author, summary.get(author) else 0)
+      }
+    }
   }
 
   // No peer is passed over: it's asked now, or its turn comes nearer.
