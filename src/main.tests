@@ -50,6 +50,20 @@ test "a move is skipped when an older one arrives, and applied again after anoth
   })
 }
 
+test "in a tie, the device that's named first has the older move" with scenarios {
+  input = "nodes zoe ann\nmove ann vase into tray\nmove zoe vase into crate\nsettle\nhistory ann"
+  with_tool(() => {
+    expect run_command("run", input: input) == printed("""
+      0:00:00 ann confirms 1@ann vase into tray
+      0:00:00 zoe confirms 1@zoe vase into crate
+      0:00:00 settled: all nodes agree on 2 moves, 0 skipped
+      0:00:00 ann has 2 moves, 0 skipped
+        1@zoe vase into crate
+        1@ann vase into tray
+      """)
+  })
+}
+
 test "a move that was confirmed just before a crash reaches the other node" with scenarios {
   input = """
     nodes ann bob

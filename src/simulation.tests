@@ -148,6 +148,17 @@ test "settling leaves every device online, and the network as bad as it was" {
   expect simulation.network.conditions == Conditions { loss: 100 }
 }
 
+test "settling waits for every message that's still on its way" {
+  var simulation = Simulation.new(2, 1)
+  simulation.set_conditions(Conditions { max_delay: 3600 })
+  for _ in 0..10 { simulation.record(0, "vase", "tray") }
+  simulation.settle()
+  expect simulation.network.take_due(Int.max_value()) is none
+
+  // The ten moves, and then a summary each way, which needs no answer.
+  expect Watcher.events.count(event => event is :delivered(_)) == 12
+}
+
 type Who = Int where 0 <= it < 3
 type Thing = vase | tray | crate | room
 
