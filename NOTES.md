@@ -9,6 +9,22 @@
   refused, and it can take effect later, if an older move arrives that clears the way.
 - **Where does an item start?** The spec has no catalogue. An item exists once a move names it, and
   it stands at the top level, as a room does, until a move puts it inside something.
+- **Should a device that's only online briefly be sure to catch up?** It asks one peer every 10
+  seconds, reachable or not, and a restart begins its round again. So it may ask the same absent
+  peer every time. With `nodes ann bob cy` and bob down, ann never gets a move that she missed from
+  cy if she's online for just the first 15 seconds of each hour, or restarts every 10 seconds. A
+  whole round online puts that right. Asking every peer at each timer would too, with more messages.
+- **Should moves that arrive together share one replay?** As the spec says, each older move that
+  arrives causes a replay. So thousands of moves with no `wait` between them take time in proportion
+  to their number squared: with `delay 30s` and three devices, 20,000 take about 25 seconds, and
+  60,000 about 9 minutes. Sharing would be much quicker, but would change the reports and the points
+  where a device can crash.
+- **Should a restart repeat a report that a crash cut off?** It doesn't, so someone whose move was
+  confirmed may never be told that it's now skipped, unless they read `history`. Listing every
+  skipped move at each restart would tell them, but would repeat old reports too.
+- **Should staff be told when their move is overruled?** Counters don't follow the clock. A move on
+  a device that's been offline can lose to one of the same item that was made hours earlier on a
+  busier device. It isn't skipped, so nothing is reported, and the item shows in its earlier place.
 
 ## Rules that must always hold
 1. Once all messages get through, every device shows the same arrangement.

@@ -48,6 +48,9 @@ comment. A time is written as `30s`, `5m` or `2h`.
 | `show ann` | Prints ann's arrangement. |
 | `history ann` | Prints ann's moves, oldest first, and marks those that are skipped. |
 
+To load thousands of moves at once, take their device `offline` first, or put a `wait` after each.
+Otherwise they can arrive out of order and each cause a long replay, which may take minutes in all.
+
 A run prints `confirms` when a move is recorded, `now skips` when a node gets a move that it has to
 skip or a replay turns against one, and `now applies` when a skipped move takes effect after all.
 
