@@ -110,6 +110,143 @@ test "a device that crashes misses a move, and catches up after its restart" wit
   })
 }
 
+test "a moment of signal is enough to catch up, while other devices are down" with scenarios {
+  input = """
+    nodes ann bob cy dee
+    crash bob
+    crash dee
+    offline ann
+    move ann vase into tray
+    move cy urn into crate
+    wait 1h
+    online ann
+    wait 15s
+    show ann
+    show cy
+    """
+  with_tool(() => {
+    expect run_command("run", input: input) == printed("""
+      0:00:00 bob crashes
+      0:00:00 dee crashes
+      0:00:00 ann confirms 1@ann vase into tray
+      0:00:00 cy confirms 1@cy urn into crate
+      1:00:15 ann has 2 moves, 0 skipped
+        crate
+          urn
+        tray
+          vase
+      1:00:15 cy has 2 moves, 0 skipped
+        crate
+          urn
+        tray
+          vase
+      """)
+  })
+}
+
+test "a device that restarts every 10 seconds catches up" with scenarios {
+  input = """
+    nodes ann bob cy
+    crash bob
+    offline ann
+    move cy vase into tray
+    wait 1m
+    online ann
+    restart ann
+    wait 10s
+    show ann
+    restart ann
+    wait 10s
+    show ann
+    """
+  with_tool(() => {
+    expect run_command("run", input: input) == printed("""
+      0:00:00 bob crashes
+      0:00:00 cy confirms 1@cy vase into tray
+      0:01:00 ann crashes
+      0:01:00 ann restarts with 0 moves
+      0:01:10 ann has 1 move, 0 skipped
+        tray
+          vase
+      0:01:10 ann crashes
+      0:01:10 ann restarts with 1 move
+      0:01:20 ann has 1 move, 0 skipped
+        tray
+          vase
+      """)
+  })
+}
+
+test "two of eight devices swap their moves in 10 seconds" with scenarios {
+  input = """
+    nodes a b c d e f g h
+    offline a
+    offline b
+    offline c
+    offline d
+    offline f
+    offline g
+    offline h
+    move a vase into tray
+    move e tray into crate
+    move h urn into crate
+    wait 3613s
+    online a
+    wait 10s
+    offline a
+    history a
+    history e
+    history h
+    """
+  with_tool(() => {
+    expect run_command("run", input: input) == printed("""
+      0:00:00 a confirms 1@a vase into tray
+      0:00:00 e confirms 1@e tray into crate
+      0:00:00 h confirms 1@h urn into crate
+      1:00:23 a has 2 moves, 0 skipped
+        1@a vase into tray
+        1@e tray into crate
+      1:00:23 e has 2 moves, 0 skipped
+        1@a vase into tray
+        1@e tray into crate
+      1:00:23 h has 1 move, 0 skipped
+        1@h urn into crate
+      """)
+  })
+}
+
+test "a device passes on a move that it got in an earlier moment of signal" with scenarios {
+  input = """
+    nodes ann bob cy dee eve
+    offline ann
+    offline bob
+    offline cy
+    offline dee
+    offline eve
+    move ann vase into tray
+    online ann
+    online cy
+    wait 10s
+    offline ann
+    offline cy
+    wait 1h
+    online cy
+    online eve
+    wait 10s
+    show eve
+    show bob
+    """
+  with_tool(() => {
+    expect run_command("run", input: input) == printed("""
+      0:00:00 ann confirms 1@ann vase into tray
+      1:00:20 eve has 1 move, 0 skipped
+        tray
+          vase
+      1:00:20 bob has 0 moves, 0 skipped
+      """)
+  })
+}
+
 test "a trace shows repeated and lost messages" with scenarios {
   input =
     "nodes ann bob\nnetwork repeat 100%\nmove ann box into box\nwait 1s\nnetwork loss 100%\nwait 9s"
