@@ -126,6 +126,43 @@ pub fn Fleet.restart(edit self, id: NodeId) {
   @carry_out(id, @devices[id].node, [], crash: 0)
 }
 
+// Gets a question through, and then its answer.
+fn Fleet.exchange(edit self, at: Size) {
+  proved require at < @sent.size and @sent[at].message is :summary(_)
+  claim makes_no_move(old @devices, @devices)
+  claim has_all_of(@devices[(old @sent)[at].from], (old @devices)[(old @sent)[at].to])
+
+  end = @sent.size
+  @deliver(at, crash: none)
+  if @sent.size > end { @deliver(@sent.size - 1, crash: none) }
+}
+
+// Fires a device's timer once. Only its messages to and from these peers get through.
+fn Fleet.ask(edit self, id: NodeId, in_reach: [NodeId]) {
+  proved require id < @devices.size
+  claim makes_no_move(old @devices, @devices)
+  claim every peer in 0..@devices.size {
+    if in_reach.has(peer) { has_all_of(@devices[id], (old @devices)[peer]) }
+  }
+
+  first = @sent.size
+  @fire_timer(id, crash: none)
+  questions = copy @sent[first..]
+  for offset, question in questions {
+    if question.message is :summary(_) and in_reach.has(question.to) { @exchange(first + offset) }
+  }
+}
+
+// Rule 9: one timer each is enough for two devices to get each other's moves, with no help from any
+// other device, and whatever went wrong before.
+pub fn Fleet.meet(edit self, a: NodeId, b: NodeId) {
+  proved require a < @devices.size and b < @devices.size
+  claim has_all_of(@devices[a], (old @devices)[b]) and has_all_of(@devices[b], (old @devices)[a])
+
+  @ask(a, in_reach: [b])
+  @ask(b, in_reach: [a])
+}
+
 // Fires a device's timer, and gets its question and the answer through. Returns who was asked.
 fn Fleet.ask_next_peer(edit self, id: NodeId) -> NodeId {
   proved require id < @devices.size and @devices.size > 1

@@ -48,3 +48,11 @@ test "a summary that's out of date is still answered with what its sender lacks"
   fleet.deliver(1, crash: none)
   expect fleet.items_on(0) == ["vase"]
 }
+
+test "two devices that meet swap their moves, and hear from no other" {
+  var fleet = Fleet.new(4)
+  for id, item in ["vase", "lamp", "mask", "urn"] { fleet.record(id, item, "tray", crash: 1) }
+  fleet.meet(0, 2)
+  for id in [0, 2] { expect fleet.items_on(id) == ["vase", "mask"] }
+  expect fleet.items_on(1) == ["lamp"] and fleet.items_on(3) == ["urn"]
+}

@@ -172,15 +172,17 @@ type Step =
   | restart(Who)
   | weather(loss: network.Percent, repeat: network.Percent, max_delay: u8)
 
-fn Simulation.take_step(edit self, step: Step) {
+// A step counts its device from `first`, so that it can reach any device of a larger fleet.
+fn Simulation.take_step(edit self, step: Step, first: Size = 0) {
+  ids = List.filled_by(3, who => NodeId((first + who) % @devices.size))
   match step {
-    :put(who, thing, into) => @record(who, thing.name, into.name)
-    :take_out(who, thing) => @record(who, thing.name, none)
+    :put(who, thing, into) => @record(ids[who], thing.name, into.name)
+    :take_out(who, thing) => @record(ids[who], thing.name, none)
     :wait(seconds) => @wait(seconds)
-    :set_online(who, is_online) => @set_online(who, is_online)
-    :crash(who) => @crash(who)
-    :crash_after(who, count) => @crash_after(who, count)
-    :restart(who) => @restart(who)
+    :set_online(who, is_online) => @set_online(ids[who], is_online)
+    :crash(who) => @crash(ids[who])
+    :crash_after(who, count) => @crash_after(ids[who], count)
+    :restart(who) => @restart(ids[who])
     :weather(loss, repeat, max_delay) => @set_conditions(Conditions { loss, repeat, max_delay })
   }
 }
@@ -216,6 +218,51 @@ test "whatever fails, no node shows a loop or loses a confirmed move, and all ag
   for id in 0..3 {
     expect simulation.history_on(id) == simulation.history_on(0)
     expect Watcher.confirmed.all(move => simulation.history_on(id).moves.has(move))
+  }
+}
+
+type FleetSize = Int where 2 <= it <= 12
+
+// Gives a device good signal, and restarts it only if it's down or about to be.
+fn Simulation.bring_back(edit self, id: NodeId) {
+  @set_online(id, true)
+  if @devices[id].node is none or @devices[id].actions_before_crash is not none { @restart(id) }
+}
+
+test "whatever the others do, two devices get each other's moves in 10 seconds of good signal" (
+  node_count: FleetSize,
+  before: List<(Step, u8)>,
+  pair: (u8, u8),
+  meanwhile: [(Mishap, u8); 10],
+  repeat: network.Percent,
+  seed: Int,
+) {
+  // Each device starts with a move that no other has.
+  var simulation = Simulation.new(node_count, seed)
+  simulation.set_conditions(Conditions { loss: 100 })
+  for id in 0..node_count { simulation.record(id, "item{id}", "tray") }
+  for (step, first) in before { simulation.take_step(step, first) }
+
+  a = Int(pair.0) % node_count
+  b = (a + 1 + Int(pair.1) % (node_count - 1)) % node_count
+  simulation.set_conditions(Conditions { repeat })
+  for id in [a, b] { simulation.bring_back(id) }
+  had = simulation.history_on(a).moves + simulation.history_on(b).moves
+
+  hits_all = each(true, false)
+  others = List.filled_by(node_count, id => id).filter(id => id != a and id != b)
+  for (mishap, which) in meanwhile {
+    if hits_all {
+      for other in others { simulation.suffer(other, mishap) }
+    } else if not others.is_empty() {
+      simulation.suffer(others[Int(which) % others.size], mishap)
+    }
+
+    simulation.wait(1)
+  }
+
+  for id in [a, b] {
+    expect had.all(move => simulation.history_on(id).moves.has(move))
   }
 }
 
