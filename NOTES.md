@@ -9,11 +9,6 @@
   refused, and it can take effect later, if an older move arrives that clears the way.
 - **Where does an item start?** The spec has no catalogue. An item exists once a move names it, and
   it stands at the top level, as a room does, until a move puts it inside something.
-- **Should a device that's only online briefly be sure to catch up?** It asks one peer every 10
-  seconds, reachable or not, and a restart begins its round again. So it may ask the same absent
-  peer every time. With `nodes ann bob cy` and bob down, ann never gets a move that she missed from
-  cy if she's online for just the first 15 seconds of each hour, or restarts every 10 seconds. A
-  whole round online puts that right. Asking every peer at each timer would too, with more messages.
 - **Should moves that arrive together share one replay?** As the spec says, each older move that
   arrives causes a replay. So thousands of moves with no `wait` between them take time in proportion
   to their number squared: with `delay 30s` and three devices, 20,000 take about 25 seconds, and
@@ -38,6 +33,9 @@
 7. A timestamp names one move for good, even across crashes.
 8. `now skips` and `now applies` name just the moves that are newly skipped or no longer skipped,
    and only once the moves that caused that are saved.
+9. On a network with no loss or delay, when two devices are both running and online for 10 seconds,
+   each then has every move that the other had when those seconds began. That holds however many
+   devices there are, whichever others are down or offline, and whatever restarts came before.
 
 ## Other rules
 - Names are compared exactly, so `Vase` and `vase` are two items. One with a control character in
@@ -50,7 +48,7 @@
 - A message is lost if its sender is offline when it's sent, or if its receiver is offline or down
   when it arrives. One that's on its way outlives a crash of its sender.
 - A repeated summary is answered again, since the first answer may have been lost.
-- A device that restarts begins its round of peers again, with the one named after it.
+- Every running device's timer fires at each tenth second of the run, however lately it restarted.
 - A restart doesn't report skipped moves again, even if a crash cut a report off. `history` has them.
 - `restart` on a running device crashes it first, and leaves it online or offline as it was.
 - `crash`, `restart` and `settle` each cancel a `crash … after` that hasn't happened yet.

@@ -7,8 +7,9 @@ simulated network, where messages are lost, delayed and repeated, and devices cr
 Each move has a timestamp such as `3@bob`: a counter, with ties broken by node. When an older move
 arrives, a node undoes the later ones, applies it and replays the rest. A move that would put a
 container inside itself is skipped, but remembered and judged afresh on every replay. A node saves
-a new move, confirms it and sends it to its peers. Every 10 seconds it also tells the next peer in
-turn what it has, and gets back what it lacks.
+a new move, confirms it and sends it to its peers. Every 10 seconds it also tells every peer what
+it has, and gets back what it lacks. So 10 seconds of good signal between two running devices gives
+each all the moves that the other had.
 
 ## Running it
 
@@ -67,7 +68,7 @@ Proved, for one node (src/node.stet and the modules that it imports):
 - No message removes a move, and a message with no new move changes nothing in the node.
 - When a message arrives, a node reports just the moves that it newly skips or no longer skips. It
   reports each once, with its new outcome, oldest first and after all the saves.
-- A node that keeps running asks each of its peers within as many timers as it has peers.
+- Each time that its timer fires, a node asks every one of its peers for what it lacks.
 
 Proved, for any number of nodes together, whatever messages are lost, delayed or repeated, and with
 a crash between any two actions (src/fleet.stet):
@@ -78,6 +79,8 @@ a crash between any two actions (src/fleet.stet):
 - A node's summary covers each device's moves just as far as the first one that the node lacks.
 - Unless its receiver crashes while handling it, a message of moves is kept whole, and a summary,
   however late, is answered with every move that the receiver has and the sender still lacks.
+- If two devices' timers each fire once, and just their questions and answers to each other get
+  through, each has every move that the other had. That holds whatever went wrong before.
 - Once messages get through, every device has every move that any device saved, and they all show
   the same arrangement and skip the same moves. That holds whatever went wrong before.
 
@@ -85,6 +88,8 @@ Where the proofs stop:
 - The second list is proved of a model, which runs the real nodes but stands in for their hosts and
   the network. It assumes that a host does a node's actions in order, that a disk saves each move
   whole or not at all and never loses one, and that no message is altered or forged.
+- The model has no clock, and its two devices take turns with nothing else happening meanwhile. That
+  any 10 seconds of good signal are enough, whatever the other devices do, is only tested.
 - "Once messages get through" means that each device in turn asks each of its peers and gets the
   answers, with no new move or crash meanwhile. Agreement in the end under other timings is only
   tested.

@@ -70,23 +70,22 @@ pub fn Fleet.record(edit self, id: NodeId, item: Item, place: Place, crash: Cras
 pub fn Fleet.fire_timer(edit self, id: NodeId, crash: Crash) {
   proved require id < @devices.size
   claim makes_no_move(old @devices, @devices)
-  claim if crash is none and @devices.size > 1 {
-    @sent.last() is some(question)
-      and question.from == id
-      and question.message is :summary(_)
-      and comes_nearer(old @devices, @devices, id, asked: question.to)
+
+  // Every peer is asked.
+  claim if crash is none {
+    every peer in 0..@devices.size {
+      peer == id or any question in @sent[(old @sent).size..] { asks(question, id, peer) }
+    }
   }
 
-  var next = @devices[id].node
-  actions = next.on_timer()
-  @carry_out(id, next, actions, crash)
+  next = copy @devices[id].node
+  @carry_out(id, next, next.on_timer(), crash)
 }
 
 // Delivers a copy of the packet at this position in `sent`.
 pub fn Fleet.deliver(edit self, at: Size, crash: Crash) {
   proved require at < @sent.size
   claim makes_no_move(old @devices, @devices)
-  claim if crash is none { keeps_turns(old @devices, @devices) }
 
   // Moves that get through are kept.
   claim if crash is none and (old @sent)[at].message is :moves(carried) {
@@ -148,7 +147,16 @@ fn Fleet.ask(edit self, id: NodeId, in_reach: [NodeId]) {
   first = @sent.size
   @fire_timer(id, crash: none)
   questions = copy @sent[first..]
+  spec asked = @sent
   for offset, question in questions {
+    invariant keeps_journals(old @devices, @devices) and makes_no_move(old @devices, @devices)
+    invariant asked.is_prefix_of(@sent)
+    invariant every done in questions[..offset] {
+      if asks(done, id, done.to) and in_reach.has(done.to) {
+        has_all_of(@devices[id], (old @devices)[done.to])
+      }
+    }
+
     if question.message is :summary(_) and in_reach.has(question.to) { @exchange(first + offset) }
   }
 }
@@ -161,38 +169,6 @@ pub fn Fleet.meet(edit self, a: NodeId, b: NodeId) {
 
   @ask(a, in_reach: [b])
   @ask(b, in_reach: [a])
-}
-
-// Fires a device's timer, and gets its question and the answer through. Returns who was asked.
-fn Fleet.ask_next_peer(edit self, id: NodeId) -> NodeId {
-  proved require id < @devices.size and @devices.size > 1
-  claim makes_no_move(old @devices, @devices)
-  claim comes_nearer(old @devices, @devices, id, asked: result)
-  claim result < @devices.size and has_all_of(@devices[id], (old @devices)[result])
-
-  @fire_timer(id, crash: none)
-  question_at = @sent.size - 1
-  peer = @sent[question_at].to
-  @deliver(question_at, crash: none)
-  if @sent.size > question_at + 1 { @deliver(@sent.size - 1, crash: none) }
-  peer
-}
-
-// Lets one device's messages get through, for as many timers as it has peers.
-pub fn Fleet.catch_up(edit self, id: NodeId) {
-  proved require id < @devices.size
-  claim makes_no_move(old @devices, @devices)
-  claim every peer in old @devices { has_all_of(@devices[id], peer) }
-
-  for left in reverse 1..@devices.size {
-    invariant keeps_journals(old @devices, @devices) and makes_no_move(old @devices, @devices)
-    invariant every peer in 0..@devices.size {
-      has_all_of(@devices[id], (old @devices)[peer])
-        or (peer != id and @devices[id].node.timers_until(peer) < left)
-    }
-
-    _ = @ask_next_peer(id)
-  }
 }
 
 // Rule 1: whatever went wrong before, once messages get through, every device has every move, and
@@ -208,13 +184,14 @@ pub fn Fleet.settle(edit self) {
     every b in @devices { show_the_same(a.node.history, b.node.history) }
   }
 
+  everyone: List<NodeId> = List.filled_by(@devices.size, id => id)
   for id in 0..@devices.size {
     invariant keeps_journals(old @devices, @devices) and makes_no_move(old @devices, @devices)
     invariant every done in 0..id {
       every peer in old @devices { has_all_of(@devices[done], peer) }
     }
 
-    @catch_up(id)
+    @ask(id, in_reach: everyone)
   }
 
   proof caught_up_devices_agree(old self, self)
@@ -323,21 +300,8 @@ pub spec fn brings(packet: Packet, move: Move, to: NodeId) -> Bool {
   packet.to == to and packet.message is :moves(carried) and carried.has(move)
 }
 
-// For each of a device's peers but the one that it asked, the turn to be asked is nearer.
-pub spec fn comes_nearer(before: [Device], after: [Device], id: NodeId, asked: NodeId) -> Bool {
-  id < before.size and id < after.size and every peer in 0..after.size {
-    peer == id
-      or peer == asked
-      or after[id].node.timers_until(peer) < before[id].node.timers_until(peer)
-  }
-}
-
-pub spec fn keeps_turns(before: [Device], after: [Device]) -> Bool {
-  before.size == after.size and every id in 0..after.size {
-    every peer in 0..after.size {
-      after[id].node.timers_until(peer) == before[id].node.timers_until(peer)
-    }
-  }
+pub spec fn asks(packet: Packet, asker: NodeId, peer: NodeId) -> Bool {
+  packet.from == asker and packet.to == peer and packet.message is :summary(_)
 }
 
 pub spec fn show_the_same(a: History, b: History) -> Bool {

@@ -32,12 +32,12 @@ test "a move is skipped when an older one arrives, and applied again after anoth
       0:00:00 bob confirms 1@bob tray out
       0:00:00 cy confirms 1@cy crate into tray
       0:00:00 cy now skips 1@cy crate into tray
+      0:00:10 ann now skips 1@cy crate into tray
       0:00:10 cy has 2 moves, 1 skipped
         crate
           tray
-      0:00:10 ann now skips 1@cy crate into tray
-      0:00:10 cy now applies 1@cy crate into tray
       0:00:10 ann now applies 1@cy crate into tray
+      0:00:10 cy now applies 1@cy crate into tray
       0:00:10 settled: all nodes agree on 3 moves, 0 skipped
       0:00:10 cy has 3 moves, 0 skipped
         1@ann tray into crate

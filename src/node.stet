@@ -10,7 +10,7 @@ import ./moves { Move, NodeId, Stamp, is_consistent, is_older }
 
 pub type Message =
   | moves(List<Move>)
-  | summary(Summary)  // asks for all that the sender lacks
+  | summary(Frozen<Summary>)  // asks for all that the sender lacks
 
 pub type Action =
   | save(Move)              // add it to the journal, and don't go on until it's durable
@@ -23,9 +23,8 @@ pub type Node {
   pub readonly node_count: Size,
   pub readonly history: History,
   inventory: Inventory,
-  last_asked: NodeId,
 }
-  claim @id < @node_count and @last_asked < @node_count
+  claim @id < @node_count
   claim every method { @id == old @id and @node_count == old @node_count }
 
 // The inventory has just the moves of the history. Only moves that clash can break this.
@@ -49,7 +48,7 @@ pub fn Node.start(id: NodeId, node_count: Size, journal: [Move]) -> Node {
   var history = History.new(), inventory = Inventory.new()
   history.merge(journal)
   inventory.add_all(journal)
-  Node { id, node_count, history, inventory, last_asked: id }
+  Node { id, node_count, history, inventory }
 }
 
 // Records a staff member's move. It needs no network.
@@ -84,9 +83,6 @@ pub fn Node.record(edit self, item: Item, place: Place) -> List<Action> {
   claim @history.moves.last() is some(made)
     and every peer in 0..@node_count { peer == @id or result.has(:send(to: peer, :moves([made]))) }
 
-  // However busy its staff are, no peer's turn to be asked is put off.
-  claim every peer: NodeId { @timers_until(peer) == (old self).timers_until(peer) }
-
   counter = (@history.moves.last()?.stamp.counter else 0) + 1
   move = Move {
     stamp: Stamp { counter, node: @id },
@@ -107,15 +103,12 @@ pub fn Node.record(edit self, item: Item, place: Place) -> List<Action> {
   actions
 }
 
-// Asks the next peer in turn for what this node lacks. This alone makes up for every lost message,
-// so nothing is acknowledged or sent again.
-pub fn Node.on_timer(edit self) -> List<Action> {
-  claim identical(@history, old @history)
-  claim if (old self).is_in_step() { @is_in_step() }
-  claim result.all(action => action is :send(_, _))
-
-  // It sends one summary, which never says that this node has a move that its history lacks.
-  claim result.size == if @node_count == 1 { 0 } else { 1 }
+// Asks every peer for what this node lacks, since it can't tell which are in reach, and may not be
+// online for another timer. This alone makes up for every lost message, so nothing is acknowledged
+// or sent again.
+pub fn Node.on_timer(self) -> List<Action> {
+  // It sends only summaries, which never say that this node has a move that its history lacks.
+  claim result.size == @node_count - 1
   claim every action in result {
     action is :send(to, :summary(summary))
       and to < @node_count
@@ -132,30 +125,26 @@ pub fn Node.on_timer(edit self) -> List<Action> {
     }
   }
 
-  // No peer is passed over: it's asked now, or its turn comes nearer.
+  // No peer is passed over.
   claim every peer in 0..@node_count {
-    peer == @id
-      or (result.first() is :send(to, _) and to == peer)
-      or @timers_until(peer) < (old self).timers_until(peer)
+    peer == @id or any action in result { action is :send(to, _) and to == peer }
   }
 
   if @node_count == 1 { return [] }
-  @last_asked = (@last_asked + 1) % @node_count
-  if @last_asked == @id { @last_asked = (@id + 1) % @node_count }
-  [:send(to: @last_asked, :summary(@inventory.summary()))]
-}
 
-// How many more times the timer has to fire for this peer to be asked.
-pub spec fn Node.timers_until(self, peer: NodeId) -> Int {
-  claim if peer < @node_count and peer != @id { 1 <= result < @node_count }
+  // The messages share one summary, or a copy each would fill the memory of a large simulation.
+  summary = Frozen.of(@inventory.summary())
+  var actions = List<Action>()
+  for peer in 0..@node_count {
+    invariant actions.size == if peer > @id { peer - 1 } else { peer }
+    invariant every action in actions {
+      action is :send(to, :summary(sent)) and to < peer and to != @id and identical(sent, summary)
+    }
 
-  ahead = @steps_to(peer) - @steps_to(@last_asked)
-  if ahead > 0 { ahead } else { ahead + @node_count - 1 }
-}
+    if peer != @id { actions.push(:send(to: peer, :summary(summary))) }
+  }
 
-// The nodes stand in a ring.
-spec fn Node.steps_to(self, other: NodeId) -> Int {
-  if other >= @id { other - @id } else { other - @id + @node_count }
+  actions
 }
 
 pub fn Node.receive(edit self, from: NodeId, message: Message) -> List<Action> {
@@ -191,8 +180,6 @@ pub fn Node.receive(edit self, from: NodeId, message: Message) -> List<Action> {
   claim if message is :summary(summary) and @is_in_step() {
     is_answer(result, from, summary, @history.moves)
   }
-
-  claim every peer: NodeId { @timers_until(peer) == (old self).timers_until(peer) }
 
   // A message leaves the node with no news in it, and one with no news changes nothing.
   claim not @is_news(message)

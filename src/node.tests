@@ -57,13 +57,11 @@ test "a replay reports each move that it newly skips or stops skipping, and no o
     == [:save(older[1]), :report(contested, :applied(from: none))]
 }
 
-test "the timer asks each peer in turn" {
-  var node = fresh_node(1)
-  for peer in [2, 0, 2, 0] {
-    expect node.on_timer() == [:send(to: peer, :summary(Summary()))]
-  }
+test "the timer asks every peer" {
+  question = Message.summary(Frozen.of(Summary()))
+  expect fresh_node(1).on_timer() == [:send(to: 0, question), :send(to: 2, question)]
 
-  var alone = Node.start(0, 1, [])
+  alone = Node.start(0, 1, [])
   expect alone.on_timer().is_empty()
 }
 
@@ -73,6 +71,6 @@ test "a summary is answered with what its sender lacks, whoever made it" {
   _ = ann.receive(1, :moves(made))
   _ = cy.receive(1, :moves([made[0]]))
 
-  [:send(0, question)] = cy.on_timer() else panic("cy asks ann first")
+  [:send(0, question), _] = cy.on_timer() else panic("cy asks ann first")
   expect ann.receive(2, question) == [:send(to: 2, :moves([made[1]]))]
 }

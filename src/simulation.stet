@@ -102,10 +102,8 @@ pub fn Simulation.settle(edit self) {
   }
 
   @deliver_until(Int.max_value())
-  for _ in 1..@devices.size {
-    @fire_timers()
-    @deliver_until(@now)
-  }
+  @fire_timers()
+  @deliver_until(@now)
 
   @network.conditions = conditions
   @check_settled()
@@ -124,7 +122,7 @@ pub fn Simulation.history_of(self, id: NodeId) -> read History? { @devices[id].n
 
 fn Simulation.fire_timers(edit self) {
   for id in 0..@devices.size {
-    edit running = @devices[id].node else continue
+    running = @devices[id].node else continue
     actions = running.on_timer()
     @carry_out(id, actions)
   }
