@@ -1,8 +1,9 @@
 // A node's moves, filed by author and serial, so that it can tell cheaply what a peer is missing.
 import ./moves { Move, NodeId, is_consistent }
 
-// For each author, how many of its first moves a node has with no gap. One that's left out has 0.
-pub type Summary = Map<NodeId, Size>
+// For each author, by its id, how many of its first moves a node has with no gap. One that's past
+// the end has 0.
+pub type Summary = List<Size>
 
 // The moves of one author. They may arrive in any order, so there can be gaps.
 type Run { by_serial: Map<Size, Move> = Map(), first_gap: Size = 0, end: Size = 0 }
@@ -108,7 +109,11 @@ pub fn Inventory.summary(self) -> Summary {
   claim every author: NodeId { @find(author, result.get(author) else 0) is none }
 
   var summary = Summary()
-  for author, run in @runs { summary[author] = run.first_gap }
+  for author, run in @runs {
+    summary.grow_to(author + 1, 0)
+    summary[author] = run.first_gap
+  }
+
   summary
 }
 

@@ -12,11 +12,15 @@ fn holding(held: [Move]) -> Inventory {
 
 test "a summary stops at a gap, until the gap is filled" {
   var inventory = holding([move_by(0, 0), move_by(0, 2), move_by(1, 1)])
-  expect inventory.summary() == Map.of_pairs([(0, 1), (1, 0)])
+  expect inventory.summary() == [1, 0]
 
   inventory.add(move_by(0, 1))
-  expect inventory.summary() == Map.of_pairs([(0, 3), (1, 0)])
+  expect inventory.summary() == [3, 0]
   expect inventory.next_serial(0) == 3 and inventory.next_serial(2) == 0
+}
+
+test "a summary has 0 for an author that the node never heard of" {
+  expect holding([move_by(2, 0), move_by(0, 0), move_by(0, 1)]).summary() == [2, 0, 1]
 }
 
 test "an answer has what the asker lacks, even past a gap or by an author it never heard of" {
