@@ -12,16 +12,16 @@ pub data Conditions { loss: Percent = 0, repeat: Percent = 0, max_delay: Seconds
 pub data Packet { from: NodeId, to: NodeId, message: Message }
 pub type Fate = lost | sent
 
-// `number` keeps the packets that are due together in the order that they were sent.
-pub data Delivery { due: Int, number: Int, packet: Packet }
+pub data Delivery { due: Int, packet: Packet }
 
-fn is_sooner(a: Delivery, b: Delivery) -> Bool { (a.due, a.number) < (b.due, b.number) }
+fn is_sooner(a: Int, b: Int) -> Bool { a < b }
 
 pub type Network {
   pub conditions: Conditions = Conditions {},
   rng: random.Rng,
-  in_flight: Heap<Delivery> = Heap(),
-  next_number: Int = 0,
+  // The packets that are due in each second, in the order that they were sent. No queue is empty.
+  in_flight: Map<Int, Deque<Packet>> = Map(),
+  due_times: Heap<Int> = Heap(),  // the keys of in_flight
 }
 
 pub fn Network.new(seed: Int) -> Network { Network { rng: random.new(seed) } }
@@ -36,12 +36,22 @@ pub fn Network.send(edit self, now: Int, take packet: Packet) -> Fate {
 
 fn Network.schedule(edit self, now: Int, take packet: Packet) {
   due = now + @rng.between(0, @conditions.max_delay)
-  @in_flight.push(Delivery { due, number: @next_number, packet }, is_sooner)
-  @next_number += 1
+  edit queue = @in_flight.get_or_insert_by(due, () => Deque())
+  if queue.is_empty() { @due_times.push(due, is_sooner) }
+  queue.push_back(packet)
 }
 
 // Takes the next delivery, unless it's due after the deadline.
 pub fn Network.take_due(edit self, deadline: Int) -> Delivery? {
-  if (try @in_flight.peek()).due > deadline { return none }
-  @in_flight.pop(is_sooner)
+  due = try @due_times.peek()
+  if due > deadline { return none }
+
+  edit queue = @in_flight.get(due) else panic("each due time has a queue")
+  packet = queue.pop_front() else panic("no queue is empty")
+  if queue.is_empty() {
+    _ = @in_flight.swap_remove(due)
+    @due_times.pop(is_sooner)
+  }
+
+  Delivery { due, packet }
 }

@@ -30,6 +30,12 @@ test "delays reorder packets, within the longest delay" {
   expect not senders(arrived).is_sorted()
 }
 
+test "each packet arrives once, and those that are due together keep their order" {
+  arrived = deliveries(Conditions { max_delay: each(1, 30, 100_000) })
+  expect arrived.map(delivery => (delivery.due, delivery.packet.from)).is_sorted()
+  expect senders(arrived).sorted() == List.filled_by(1000, i => Int(i))
+}
+
 test "a packet isn't delivered before it's due" {
   var network = Network.new(1)
   _ = network.send(100, Packet { from: 0, to: 1, message: :moves([]) })

@@ -29,3 +29,17 @@ for seed in 1 2 3; do
   "$PROGRAM" run --seed "$seed" script > out
   grep -q 'settled: all nodes agree' out
 done
+
+# Twenty devices with one move each get through 40 hours in under 10 seconds.
+for conditions in '' 'loss 25% repeat 20% delay 40s'; do
+  awk -v conditions="$conditions" 'BEGIN {
+    printf "nodes"
+    for (i = 0; i < 20; i++) printf " d%d", i
+    print "\nnetwork " conditions
+    for (i = 0; i < 20; i++) printf "move d%d object%d into tray\n", i, i
+    print "wait 40h"
+    for (i = 0; i < 20; i++) printf "show d%d\n", i
+  }' > script
+  timeout 10 "$PROGRAM" run script > out || { echo "40 hours failed, or took too long"; exit 1; }
+  test "$(grep -c '^40:00:00 d[0-9]* has 20 moves' out)" = 20
+done
