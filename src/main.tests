@@ -282,6 +282,15 @@ test "a script whose lines end with CR alone is refused, and doesn't pass unplay
   })
 }
 
+test "tray #4 is refused, and nothing is recorded" with scenarios {
+  input = "nodes ann\nmove ann urn into shelf\nmove ann vase into tray #4\nshow ann\n"
+  with_tool(() => {
+    expect run_command("run", input: input) == refused(
+      "line 3: a word can't begin with #: write a name as in tray#4, or a comment as in # a note"
+    )
+  })
+}
+
 test "a generated script settles, and the same seed repeats a run" with scenarios {
   with_tool(() => {
     input = run_command("generate --seed {each(1..4)} --nodes 4 --moves 60").stdout
