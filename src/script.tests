@@ -77,6 +77,41 @@ test "however its lines end, a script has all its commands, or is refused at the
   }
 }
 
+// Each way that a word can have a # in it. The number keeps names apart.
+type Word = plain | hash_inside | hash_last | hash_first | two_hashes | hash_alone
+
+fn Word.spelled(self, number: Int) -> Text {
+  match self {
+    :plain => "tray{number}"
+    :hash_inside => "tray#{number}"
+    :hash_last => "tray{number}#"
+    :hash_first => "#{number}"
+    :two_hashes => "##"
+    :hash_alone => "#"
+  }
+}
+
+test "each word before a lone # is read as it's written, or the line is refused" (
+  words: List<Word>,
+) {
+  spelled = List.filled_by(words.size, at => words[at].spelled(at))
+  gap = each(" ", "\t", "   ")
+  rest = gap + spelled.join(gap)
+  meant = words.find(:hash_alone) else words.size
+
+  if words[..meant].any(word => word is :hash_first | :two_hashes) {
+    command = each("move ann urn into tray", "move ann", "network", "settle")
+    expect mistake_in("nodes ann\n{command}{rest}").starts_with("2: a word can't begin with #")
+    expect mistake_in("nodes ann{rest}").starts_with("1: a word can't begin with #")
+  } else {
+    expect parse("nodes ann{rest}").names[1..] == spelled[..meant]
+    expect (mistake_in("nodes ann\nsettle{rest}") == "no mistake") == (meant == 0)
+  }
+
+  // Whatever follows, a line whose first word begins with # is a comment.
+  expect parse("nodes ann\n{each("", gap)}{each("#", "#4", "##")}{rest}").commands.is_empty()
+}
+
 fn mistake_in(text: Str) -> Text {
   _ = parse(text) catch mistake { return "{mistake.line_number}: {mistake.message}" }
   "no mistake"
