@@ -32,8 +32,12 @@ the script has a mistake or can't be read. `generate` prints a random script.
 
 ## Scripts
 
-A script has one command on each line. A name is one word, and a word that begins with `#` starts a
-comment. A time is written as `30s`, `5m` or `2h`.
+A script has one command on each line. A name is one word, and a time is written as `30s`, `5m` or
+`2h`.
+
+A line whose first word begins with `#` is a comment. After a command, only a `#` that's a word by
+itself starts a comment, and any other word before that which begins with `#` is a mistake. So
+`tray#4` is a name, `tray #4` is refused, and `tray # 4` means `tray`.
 
 | Command | What it does |
 |-|-|

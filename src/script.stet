@@ -67,11 +67,18 @@ fn has_odd_break(line: Str) -> Bool {
   line.trim().chars.any(c => c is '\r' | '\u{b}' | '\u{c}' | '\u{85}' | '\u{2028}' | '\u{2029}')
 }
 
-// A comment begins with a word, so that a name such as tray#4 isn't cut short.
+// After a command, only a # by itself starts a comment, so that neither tray#4 nor tray #4 is cut
+// short.
 fn words_of(line: Str) -> List<Str> {
   var words = List<Str>()
   for word in line.words() {
-    if word.starts_with("#") { break }
+    if word == "#" or (words.is_empty() and word.starts_with("#")) { break }
+    if word.starts_with("#") {
+      fail Problem {
+        message: "a word can't begin with #: write a name as in tray#4, or a comment as in # a note",
+      }
+    }
+
     if word.chars.any(c => c.is_unsafe_to_print()) {
       fail Problem { message: "a word has a control character in it" }
     }
