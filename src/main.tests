@@ -291,6 +291,41 @@ test "tray #4 is refused, and nothing is recorded" with scenarios {
   })
 }
 
+test "a name with a no-break space is refused, and nothing is recorded" with scenarios {
+  twins = "nodes ann\nmove ann cup into shelf\nmove ann cup\u{a0} into tray\nshow ann\n"
+  with_tool(() => {
+    expect run_command("run", input: twins)
+      == refused("line 3: U+00A0 looks like a space or like nothing: remove it, or type a space")
+    expect run_command("run", input: "nodes ann\nmove ann vase into tray\u{202f}\nshow ann\n")
+      == refused("line 2: U+202F looks like a space or like nothing: remove it, or type a space")
+  })
+}
+
+test "a comment may have a # or a no-break space in it, and a name an accent" with scenarios {
+  input = """
+    #4 is the blue tray
+    nodes ann # just one
+    move ann vase into tray#4 # was in #5
+    move ann urn into tray # 4
+    move ann café into tray #
+      #note\u{a0}to self
+    show ann # no\u{a0}harm here
+    """
+  with_tool(() => {
+    expect run_command("run", input: input) == printed("""
+      0:00:00 ann confirms 1@ann vase into tray#4
+      0:00:00 ann confirms 2@ann urn into tray
+      0:00:00 ann confirms 3@ann café into tray
+      0:00:00 ann has 3 moves, 0 skipped
+        tray
+          café
+          urn
+        tray#4
+          vase
+      """)
+  })
+}
+
 test "a generated script settles, and the same seed repeats a run" with scenarios {
   with_tool(() => {
     input = run_command("generate --seed {each(1..4)} --nodes 4 --moves 60").stdout
