@@ -112,6 +112,51 @@ test "each word before a lone # is read as it's written, or the line is refused"
   expect parse("nodes ann\n{each("", gap)}{each("#", "#4", "##")}{rest}").commands.is_empty()
 }
 
+// The ticket's list.
+const blank_codes = """
+  00A0 1680 2000 2001 2002 2003 2004 2005 2006 2007 2008 2009 200A 200B 202F 205F 2060 3000 FEFF
+  """
+
+fn char_of(code: Str) -> Char {
+  Char.of(u32(code.parse_digits(16) else panic("not hex"))) else panic("not a character")
+}
+
+test "an odd space is refused by its code anywhere outside a comment, and passed over in one" {
+  // Each line is split where its comment's text begins.
+  (before, comment) = each(
+    ("", ""),
+    ("move ann cup into tray", ""),
+    ("\twait 5s ", ""),
+    ("show ann # ", "a note"),
+    (" #", "a note"),
+  )
+  line = before + comment
+  for code in blank_codes.words() {
+    for at in 0..=line.size {
+      text = "nodes ann\n{line[..at]}{char_of(code)}{line[at..]}\nsettle"
+      if comment.is_empty() or at < before.size {
+        expect mistake_in(text).starts_with("2: U+{code} ")
+      } else {
+        expect parse(text) == parse("nodes ann\n{line}\nsettle")
+      }
+    }
+  }
+}
+
+test "only one byte order mark is passed over, and only at the very start" {
+  expect parse("\u{feff}{each("", "#note\n")}nodes ann").names == ["ann"]
+  expect mistake_in("{each("\u{feff}", " ", "nodes ")}\u{feff}nodes ann").starts_with("1: U+FEFF ")
+}
+
+test "any other character that can be printed is kept in a name" {
+  blanks = blank_codes.words().map(code => char_of(code))
+  for number in 0x21..=0xffff {
+    c = Char.of(u32(number)) else continue
+    if blanks.has(c) or c.is_unsafe_to_print() { continue }
+    expect parse("nodes cup{c}").names == ["cup{c}"]
+  }
+}
+
 fn mistake_in(text: Str) -> Text {
   _ = parse(text) catch mistake { return "{mistake.line_number}: {mistake.message}" }
   "no mistake"
