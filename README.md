@@ -39,6 +39,10 @@ A line whose first word begins with `#` is a comment. After a command, only a `#
 itself starts a comment, and any other word before that which begins with `#` is a mistake. So
 `tray#4` is a name, `tray #4` is refused, and `tray # 4` means `tray`.
 
+Pasted text can hold characters that look like a space or like nothing. Outside a comment, each of
+these is a mistake: U+00A0, U+1680, U+2000 to U+200B, U+202F, U+205F, U+2060, U+3000 and U+FEFF. One
+U+FEFF at the very start of a script is passed over.
+
 | Command | What it does |
 |-|-|
 | `nodes ann bob` | Names the devices, and comes first. In a tie, the one named first has the older move. |

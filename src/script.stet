@@ -40,7 +40,9 @@ const nodes_come_first = "a script begins with: nodes NAME..."
 
 pub fn parse(text: Str) -> Script {
   var ids = Map<Text, NodeId>(), commands = List<Command>()
-  for index, line in text.trim_prefix("\u{feff}").lines() {
+
+  // `lines` passes over one byte order mark at the start.
+  for index, line in text.lines() {
     {
       if has_odd_break(line) {
         fail Problem { message: "a line has to end with LF or CR LF" }
@@ -73,20 +75,37 @@ fn words_of(line: Str) -> List<Str> {
   var words = List<Str>()
   for word in line.words() {
     if word == "#" or (words.is_empty() and word.starts_with("#")) { break }
-    if word.starts_with("#") {
-      fail Problem {
-        message: "a word can't begin with #: write a name as in tray#4, or a comment as in # a note",
-      }
-    }
-
-    if word.chars.any(c => c.is_unsafe_to_print()) {
-      fail Problem { message: "a word has a control character in it" }
-    }
-
+    check_word(word)
     words.push(word)
   }
 
   words
+}
+
+fn check_word(word: Str) {
+  // This comes first, since a # with an odd space after it looks like a comment.
+  if word.chars.first_where(c => is_odd_space(c)) is some(space) {
+    code = Int(space).hex(4).upper_ascii()
+    fail Problem {
+      message: "U+{code} looks like a space or like nothing: remove it, or type a space",
+    }
+  }
+
+  if word.starts_with("#") {
+    fail Problem {
+      message: "a word can't begin with #: write a name as in tray#4, or a comment as in # a note",
+    }
+  }
+
+  if word.chars.any(c => c.is_unsafe_to_print()) {
+    fail Problem { message: "a word has a control character in it" }
+  }
+}
+
+// One of these would make a second name that looks the same as the first.
+fn is_odd_space(c: Char) -> Bool {
+  c is '\u{a0}' | '\u{1680}' | '\u{2000}'..='\u{200b}' | '\u{202f}' | '\u{205f}' | '\u{2060}'
+    | '\u{3000}' | '\u{feff}'
 }
 
 fn parse_nodes(words: [Str]) -> Map<Text, NodeId> {
