@@ -36,12 +36,13 @@
 9. On a network with no loss or delay, when two devices are both running and online for 10 seconds,
    each then has every move that the other had when those seconds began. That holds however many
    devices there are, whichever others are down or offline, and whatever restarts came before.
+10. A script with a mistake in it records nothing.
 
 ## Other rules
 - Names are compared exactly, so `Vase` and `vase` are two items. One with a control character in
   it is a mistake.
 - A line ends with LF or CR LF. Any other line break within a line is a mistake, even in a comment.
-- A script is read in full first, so nothing runs if any line has a mistake.
+- A script is read in full first, and only its first mistake is named.
 - A time in a script is at most 4,294,967,295 seconds, which is about 136 years.
 - A move on a device that's down isn't recorded. The run says so, and goes on.
 - A move that was saved but not yet confirmed when its device crashed still takes effect.

@@ -92,6 +92,9 @@ a crash between any two actions (src/fleet.stet):
 - Once messages get through, every device has every move that any device saved, and they all show
   the same arrangement and skip the same moves. That holds whatever went wrong before.
 
+Proved, for `run`: a script isn't played unless reading it found no mistake. Finding the mistakes is
+only tested.
+
 Where the proofs stop:
 - The second list is proved of a model, which runs the real nodes but stands in for their hosts and
   the network. It assumes that a host does a node's actions in order, that a disk saves each move
