@@ -268,7 +268,6 @@ fn Node.learn(edit self, arrivals: [Move]) -> List<Action> {
   claim reports_changes(result, old @history, @history)
   claim reports_come_last(result)
 
-  proof moves.consistent_parts(@history.moves, arrivals)
   fresh = arrivals.filter(move => not @history.has(move.stamp))
   first_replayed = fresh.map(move => @history.count_before(move.stamp)).min() else return []
   was_skipped = skipped_from(@history, first_replayed)
