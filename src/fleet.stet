@@ -79,7 +79,14 @@ pub fn Fleet.fire_timer(edit self, id: NodeId, crash: Crash) {
   }
 
   next = copy @devices[id].node
-  @carry_out(id, next, next.on_timer(), crash)
+  actions = next.on_timer()
+
+  // The summaries are true of the history, and so of the journal, which has the same moves.
+  prove every action in actions {
+    action is :send(_, :summary(summary)) and is_honest(summary, @devices[id].journal)
+  }
+
+  @carry_out(id, next, actions, crash)
 }
 
 // Delivers a copy of the packet at this position in `sent`.
