@@ -19,6 +19,16 @@ None.
    each then has every move that the other had when those seconds began. That holds however many
    devices there are, whichever others are down or offline, and whatever restarts came before.
 10. A script with a mistake in it records nothing.
+11. No move is overruled in silence. Each move on a device is replaced there, or names the place
+    where its item is shown, or is listed by `disputes`.
+12. Devices with the same moves list the same disputes, whatever order the moves came in, and
+    through any crash.
+13. A move replaces another of the same item just if its device had that other move when recording
+    it, and it isn't itself skipped now. Having a peer's later move doesn't mean having an earlier.
+14. An item is in dispute just if one of its open moves, which are those that no move on the device
+    replaces, names a place other than where it's shown. The top level is a place.
+15. `now disputes` and `no longer disputes` name just the items whose state differs before and after
+    a whole message. They follow its saves and its other reports, in order of item name.
 
 ## Other rules
 - Items have no kinds, so any item may hold any other.
@@ -26,7 +36,12 @@ None.
 - A move that makes a loop on its own device is confirmed as skipped. It can take effect later.
 - Each older move that arrives causes its own replay. Only moves in one message share a replay.
 - The move with the later timestamp wins, even if it was made earlier by the clock. The move that it
-  overrules isn't skipped, so nothing is reported.
+  overrules isn't skipped. It stays open until a move replaces it.
+- A skipped move replaces nothing, so it settles no dispute, and it can start one. On its own device
+  that prints only `confirms`.
+- A move that was replaced is open again if every move that replaced it comes to be skipped.
+- Only the item in dispute is marked `(disputed)`, and not what it holds or what holds it.
+- `history NODE ITEM` leaves out the moves of other items into that item.
 - Names are compared exactly, so `Vase` and `vase` are two items. One with a control character in
   it is a mistake.
 - A line ends with LF or CR LF. Any other line break within a line is a mistake, even in a comment.
@@ -38,8 +53,11 @@ None.
   when it arrives. One that's on its way outlives a crash of its sender.
 - A repeated summary is answered again, since the first answer may have been lost.
 - Every running device's timer fires at each tenth second of the run, however lately it restarted.
-- A report that a crash cuts off isn't repeated, and a restart makes none. `history` has the skips.
+- A report or a warning that a crash cuts off isn't repeated, and a restart makes none. `history`
+  has the skips, and `disputes` the disputes.
 - `restart` on a running device crashes it first, and leaves it online or offline as it was.
 - `crash`, `restart` and `settle` each cancel a `crash … after` that hasn't happened yet.
 - After `settle`, every device stays online, and the network is as bad as it was before.
+- One item moved 50,000 times, by three devices in turn with `wait 1s` after each move, runs in
+  under 10 seconds. So does the script from `generate --nodes 5 --moves 10000`.
 - Nothing is ever dropped from a history, so a restart takes time in proportion to all moves so far.
