@@ -1,4 +1,5 @@
 // A node's moves, filed by author and serial, so that it can tell cheaply what a peer is missing.
+import ./holdings { Holdings }
 import ./moves { Move, NodeId, is_consistent }
 
 // For each author, by its id, how many of its first moves a node has with no gap. One that's past
@@ -36,15 +37,21 @@ fn Run.starting_at(self, first: Size) -> List<Move> {
   found
 }
 
-pub type Inventory { runs: Map<NodeId, Run> = Map() }
+pub type Inventory { runs: Map<NodeId, Run> = Map(), pub readonly holdings: Holdings }
   claim every author, run in @runs {
     every _, move in run.by_serial { move.stamp.node == author }
+  }
+  claim every author: NodeId {
+    every serial: Size {
+      @holdings.covers(author, serial)
+        == (@runs.get(author) is some(run) and run.by_serial.has(serial))
+    }
   }
 
 pub fn Inventory.new() -> Inventory {
   claim result.holds_just([])
 
-  Inventory {}
+  Inventory { holdings: Holdings.new() }
 }
 
 pub spec fn Inventory.find(self, author: NodeId, serial: Size) -> Move? {
@@ -75,6 +82,7 @@ pub fn Inventory.add(edit self, move: Move) {
   }
 
   @runs.get_or_insert_by(move.stamp.node, () => Run {}).add(move)
+  @holdings.add(move.stamp.node, move.serial)
 }
 
 pub fn Inventory.add_all(edit self, moves: [Move]) {

@@ -1,5 +1,6 @@
 // A move, as it's saved and sent, and the timestamps that put all moves in one order.
 import ./arrangement { Item, Place }
+import ./holdings { Holdings }
 
 // Nodes are numbered from 0.
 pub type NodeId = Size
@@ -19,6 +20,16 @@ pub data Move {
   serial: Size,
   item: Item,
   place: Place,
+  // The moves that its device had when recording it. It's saved and sent with the move, since a
+  // node that lacks some of them couldn't work it out.
+  holdings: Frozen<Holdings> = Frozen.of(Holdings.new()),
+}
+
+// Returns whether this move's device had the other move when recording it.
+pub fn Move.knew_of(self, other: Move) -> Bool {
+  claim result == had(self, other)
+
+  @holdings.has(other.stamp.node, other.serial)
 }
 
 // The terms that claims use.
@@ -34,6 +45,10 @@ pub proof fn stamps_have_one_order(a: Stamp, b: Stamp, c: Stamp) {
   claim a == b or a.is_before(b) or b.is_before(a)
   claim not (a.is_before(b) and b.is_before(a))
   claim if a.is_before(b) and b.is_before(c) { a.is_before(c) }
+}
+
+pub spec fn had(move: Move, other: Move) -> Bool {
+  move.holdings.covers(other.stamp.node, other.serial)
 }
 
 // Two different moves go by one stamp, or by one author's serial, so a node could keep only one.

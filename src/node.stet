@@ -6,7 +6,7 @@ part proofs/node
 import ./arrangement { Item, Place }
 import ./history { History, Outcome }
 import ./inventory { Inventory, Summary, covers, has_serial, is_honest }
-import ./moves { Move, NodeId, Stamp, is_consistent, is_older }
+import ./moves { Move, NodeId, Stamp, had, is_consistent, is_older }
 
 pub type Message =
   | moves(List<Move>)
@@ -62,6 +62,13 @@ pub fn Node.record(edit self, item: Item, place: Place) -> List<Action> {
 
   claim if (old self).is_in_step() { @is_in_step() }
 
+  // It says exactly which moves this node had.
+  claim if (old self).is_in_step() and @history.moves.last() is some(made) {
+    every other: Move {
+      had(made, other) == has_serial(old @history.moves, other.stamp.node, other.serial)
+    }
+  }
+
   // What a staff member does now is never overruled by a move that their device already had.
   claim @history.outcomes.last() is :skipped or @history.arrangement.place_of(item) == place
 
@@ -89,6 +96,7 @@ pub fn Node.record(edit self, item: Item, place: Place) -> List<Action> {
     serial: @inventory.next_serial(@id),
     item,
     place,
+    holdings: Frozen.of(@inventory.holdings),
   }
 
   @history.append(move)

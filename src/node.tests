@@ -35,6 +35,19 @@ test "a new move is later than all that the node has heard of, even after a rest
   expect move.stamp == Stamp { counter: 3, node: 0 } and move.serial == 1
 }
 
+test "a move says exactly what its device had, even past a gap and after a restart" {
+  var ann = fresh_node(0), bob = fresh_node(1)
+  own = ann.make("lamp", "tray")
+  theirs = ["tray", "crate", "room", "shelf"].map(container => bob.make("vase", container))
+  journal = [own] + saved(ann.receive(1, :moves([theirs[2], theirs[0]])))
+  if each(false, true) { ann = Node.start(0, 3, journal) }
+
+  move = ann.make("vase", "bin")
+  _ = ann.receive(1, :moves(theirs))
+  expect move.knew_of(own) and not move.knew_of(move)
+  expect theirs.map(other => move.knew_of(other)) == [true, false, true, false]
+}
+
 test "a repeated message changes nothing" {
   var ann = fresh_node(0), bob = fresh_node(1)
   message = Message.moves([bob.make("vase", "tray")])
