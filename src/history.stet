@@ -1,6 +1,7 @@
 // The moves that a node knows, in timestamp order, and the arrangement that they give.
 import ./arrangement { Arrangement, Item, Layout, Place, is_within, moved }
 import ./moves { Move, Stamp, is_older }
+import ./open_moves { OpenMoves }
 
 // What came of a move when it was last replayed. `from` is where an undo puts the item back.
 pub type Outcome = applied(from: Place) | skipped
@@ -9,6 +10,7 @@ pub type History {
   pub readonly moves: List<Move>,
   pub readonly outcomes: List<Outcome>,  // There's one for each move.
   pub readonly arrangement: Arrangement,
+  pub readonly open: OpenMoves,
 }
   claim in_order(@moves)
   // The arrangement depends on the moves alone, and not on when they arrived.
@@ -20,7 +22,7 @@ pub type History {
 pub fn History.new() -> History {
   claim result.moves.is_empty()
 
-  History { moves: [], outcomes: [], arrangement: Arrangement.new() }
+  History { moves: [], outcomes: [], arrangement: Arrangement.new(), open: OpenMoves.new() }
 }
 
 pub fn History.has(self, stamp: Stamp) -> Bool {
@@ -44,13 +46,15 @@ pub fn History.append(edit self, take move: Move) {
   claim (old @outcomes).is_prefix_of(@outcomes)
 
   proof arrangement.same_within(@arrangement.layout(), replayed(@moves), move.place, move.item)
-  if @arrangement.would_loop(move.item, move.place) {
+  is_skipped = @arrangement.would_loop(move.item, move.place)
+  if is_skipped {
     @outcomes.push(:skipped)
   } else {
     @outcomes.push(:applied(from: @arrangement.place_of(move.item)))
     @arrangement.put(move.item, move.place)
   }
 
+  @open.push(move, is_skipped)
   @moves.push(move)
 }
 
@@ -135,6 +139,7 @@ fn History.undo_last(edit self) -> Move {
   move = @moves.remove(@moves.size - 1)
   outcome = @outcomes.remove(@outcomes.size - 1)
   if outcome is :applied(from) { @arrangement.put(move.item, from) }
+  @open.pop(move)
   move
 }
 

@@ -59,6 +59,14 @@ pub fn Holdings.has(self, author: NodeId, serial: Size) -> Bool {
   author < @by_author.size and @by_author[author].has(serial)
 }
 
+// Returns a serial that's past all of this author's moves that are here.
+pub fn Holdings.end_of(self, author: NodeId) -> Size {
+  claim every serial: Size { serial < result or not @covers(author, serial) }
+
+  serials = @by_author.get(author) else return 0
+  serials.spans.last()?.end else 0
+}
+
 pub fn Holdings.add(edit self, author: NodeId, serial: Size) {
   claim every other_author: NodeId {
     every other: Size {
