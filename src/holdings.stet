@@ -3,24 +3,38 @@
 import ./moves { NodeId }
 
 // The serials from `first` up to `end`, which is left out.
-data Span { first: Size, end: Size }
+data Gap { first: Size, end: Size }
 
-// The serials of one author's moves. There's one span, and another for each gap.
-type Serials { spans: List<Span> = [] }
-  claim every span in @spans { span.first < span.end }
-  claim every j in 0..@spans.size {
-    every i in 0..j { @spans[i].end < @spans[j].first }
+// The serials of one author's moves: all those below `end`, apart from the gaps. There are usually
+// no gaps, and copies share them until they change.
+type Serials { end: Size = 0, gaps: Frozen<List<Gap>> = Frozen.of([]) }
+  claim every gap in @gaps { gap.first < gap.end <= @end }
+  claim every j in 0..@gaps.size {
+    every i in 0..j { @gaps[i].end <= @gaps[j].first }
   }
 
-spec fn Serials.covers(self, serial: Int) -> Bool {
-  any span in @spans { span.first <= serial < span.end }
+spec fn is_in_gap(gaps: [Gap], serial: Int) -> Bool {
+  any gap in gaps { gap.first <= serial < gap.end }
+}
+
+spec fn Serials.covers(self, serial: Size) -> Bool {
+  serial < @end and not is_in_gap(@gaps, serial)
+}
+
+fn Serials.find_gap(self, serial: Size) -> Size? {
+  claim (result is not none) == is_in_gap(@gaps, serial)
+  claim if result is some(at) {
+    at < @gaps.size and @gaps[at].first <= serial < @gaps[at].end
+  }
+
+  at = @gaps.partition_point(gap => gap.end <= serial)
+  if at < @gaps.size and @gaps[at].first <= serial { at } else { none }
 }
 
 fn Serials.has(self, serial: Size) -> Bool {
   claim result == @covers(serial)
 
-  at = @spans.partition_point(span => span.end <= serial)
-  at < @spans.size and @spans[at].first <= serial
+  serial < @end and @find_gap(serial) is none
 }
 
 fn Serials.add(edit self, serial: Size) {
@@ -28,22 +42,20 @@ fn Serials.add(edit self, serial: Size) {
     @covers(other) == (other == serial or (old self).covers(other))
   }
 
-  // This is the first span that has the serial, touches it or comes after it.
-  at = @spans.partition_point(span => span.end < serial)
-  if at == @spans.size or serial + 1 < @spans[at].first {
-    @spans.insert(at, Span { first: serial, end: serial + 1 })
-  } else if serial < @spans[at].end {
-    @spans[at].first = min(@spans[at].first, serial)
-  } else if at + 1 < @spans.size and @spans[at + 1].first == serial + 1 {
-    @spans[at].end = @spans[at + 1].end
-    _ = @spans.remove(at + 1)
-  } else {
-    @spans[at].end = serial + 1
+  if serial >= @end {
+    gap = Gap { first: @end, end: serial }
+    if gap.first < gap.end { @gaps.edit_value(gaps => gaps.push(gap)) }
+    @end = serial + 1
+  } else if @find_gap(serial) is some(at) {
+    @gaps.edit_value(gaps => {
+      gap = gaps.remove(at)
+      if serial + 1 < gap.end { gaps.insert(at, Gap { first: serial + 1, end: gap.end }) }
+      if gap.first < serial { gaps.insert(at, Gap { first: gap.first, end: serial }) }
+    })
   }
 }
 
-// Copies share an author's serials until those change.
-pub type Holdings { by_author: List<Frozen<Serials>> = [] }
+pub type Holdings { by_author: List<Serials> = [] }
 
 pub fn Holdings.new() -> Holdings {
   claim every author: NodeId {
@@ -63,8 +75,7 @@ pub fn Holdings.has(self, author: NodeId, serial: Size) -> Bool {
 pub fn Holdings.end_of(self, author: NodeId) -> Size {
   claim every serial: Size { serial < result or not @covers(author, serial) }
 
-  serials = @by_author.get(author) else return 0
-  serials.spans.last()?.end else 0
+  @by_author.get(author)?.end else 0
 }
 
 pub fn Holdings.add(edit self, author: NodeId, serial: Size) {
@@ -75,8 +86,8 @@ pub fn Holdings.add(edit self, author: NodeId, serial: Size) {
     }
   }
 
-  if author >= @by_author.size { @by_author.grow_to(author + 1, Frozen.of(Serials {})) }
-  @by_author[author].edit_value(serials => serials.add(serial))
+  if author >= @by_author.size { @by_author.grow_to(author + 1, Serials {}) }
+  @by_author[author].add(serial)
 }
 
 // The term that claims use for `has`.

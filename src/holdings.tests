@@ -13,11 +13,11 @@ test "holdings have just what was added, in any order and with repeats" (
   }
 }
 
-test "moves with no gap between them take one span" {
+test "a gap takes one entry however long it is, and none once it's filled" {
   var serials = Serials {}
   for serial in [4, 0, 1, 3, 7] { serials.add(serial) }
-  expect serials.spans.map(span => (span.first, span.end)) == [(0, 2), (3, 5), (7, 8)]
+  expect serials.gaps.map(gap => (gap.first, gap.end)) == [(2, 3), (5, 7)]
 
   for serial in [2, 6, 5] { serials.add(serial) }
-  expect serials.spans == [Span { first: 0, end: 8 }]
+  expect serials == Serials { end: 8 }
 }
