@@ -54,8 +54,9 @@ U+FEFF at the very start of a script is passed over.
 | `crash ann after 2` | Crashes it as it begins its third action from now. Each save, confirmation, report and message sent is an action. |
 | `wait 5m` | Lets time pass. Messages only travel during `wait` and `settle`. |
 | `settle` | Brings every device back, lets all messages get through, and checks that the nodes agree. |
-| `show ann` | Prints ann's arrangement. |
+| `show ann` | Prints ann's arrangement, with `(disputed)` after each item in dispute. |
 | `history ann` | Prints ann's moves, oldest first, and marks those that are skipped. |
+| `disputes ann` | Lists the items in dispute on ann's device, each with its open moves, oldest first. |
 
 To load thousands of moves at once, take their device `offline` first, or put a `wait` after each.
 Otherwise they can arrive out of order and each cause a long replay, which may take minutes in all.
@@ -64,6 +65,21 @@ devices. Twenty devices take about a second for `wait 40h`.
 
 A run prints `confirms` when a move is recorded, `now skips` when a node gets a move that it has to
 skip or a replay turns against one, and `now applies` when a skipped move takes effect after all.
+
+## Disputes
+
+When two people move one object without hearing of each other's move, the later timestamp decides
+where it's shown, but it may really be in either place. So each move says exactly which moves its
+device had. It *replaces* those that are of the same item, unless it's skipped. A move that no move
+on the device replaces is *open*, and an item is *in dispute* if one of its open moves names a place
+other than where it's shown:
+
+    0:00:01 ann has 1 dispute
+      cup, shown in crate
+        3@ann cup into tray
+        3@bob cup into crate
+
+To settle it, find the object and record an ordinary `move`, even to where it's already shown.
 
 ## What's proved, and what isn't
 

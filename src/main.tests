@@ -34,7 +34,7 @@ test "a move is skipped when an older one arrives, and applied again after anoth
       0:00:00 cy now skips 1@cy crate into tray
       0:00:10 ann now skips 1@cy crate into tray
       0:00:10 cy has 2 moves, 1 skipped
-        crate
+        crate (disputed)
           tray
       0:00:10 ann now applies 1@cy crate into tray
       0:00:10 cy now applies 1@cy crate into tray
@@ -44,7 +44,7 @@ test "a move is skipped when an older one arrives, and applied again after anoth
         1@bob tray out
         1@cy crate into tray
       0:00:10 ann has 3 moves, 0 skipped
-        tray
+        tray (disputed)
           crate
       """)
   })
@@ -243,6 +243,32 @@ test "a device passes on a move that it got in an earlier moment of signal" with
         tray
           vase
       1:00:20 bob has 0 moves, 0 skipped
+      """)
+  })
+}
+
+test "a skipped move puts its item in dispute, until an ordinary move settles it" with scenarios {
+  input = """
+    nodes ann
+    move ann vase into tray
+    move ann tray into vase
+    disputes ann
+    move ann tray out
+    disputes ann
+    crash ann
+    disputes ann
+    """
+  with_tool(() => {
+    expect run_command("run", input: input) == printed("""
+      0:00:00 ann confirms 1@ann vase into tray
+      0:00:00 ann confirms 2@ann tray into vase (skipped: tray would be inside itself)
+      0:00:00 ann has 1 dispute
+        tray, shown at the top level
+          2@ann tray into vase (skipped: tray would be inside itself)
+      0:00:00 ann confirms 3@ann tray out
+      0:00:00 ann has 0 disputes
+      0:00:00 ann crashes
+      0:00:00 ann is down
       """)
   })
 }

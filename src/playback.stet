@@ -1,7 +1,7 @@
 // Plays a script on a simulation, and prints what happens as it goes.
 import ./history { History }
 import ./moves { NodeId }
-import ./report
+import ./report { Listing }
 import ./script { Command, Script }
 import ./simulation { Event, Simulation, Watcher }
 
@@ -37,15 +37,19 @@ fn obey(edit world: Simulation, command: Command, names: [Text]) {
       agreed = world.history_of(0) else panic("settle restarts every device")
       print_at(world.now, "settled: all nodes agree on {report.totals(agreed)}")
     }
-    :show(id) => print_listing(world, id, names[id], known => report.tree_lines(known))
-    :history(id) => print_listing(world, id, names[id], known => report.history_lines(known, names))
+    :show(id) => print_listing(world, id, names[id], known => report.tree_listing(known))
+    :history(id) =>
+      print_listing(world, id, names[id], known => report.history_listing(known, names))
+    :disputes(id) =>
+      print_listing(world, id, names[id], known => report.dispute_listing(known, names))
   }
 }
 
-fn print_listing(world: Simulation, id: NodeId, name: Str, lines_of: fn(History) -> List<Text>) {
+fn print_listing(world: Simulation, id: NodeId, name: Str, listing_of: fn(History) -> Listing) {
   known = world.history_of(id) else return print_at(world.now, "{name} is down")
-  print_at(world.now, "{name} has {report.totals(known)}")
-  for line in lines_of(known) { Console.print("  {line}") }
+  listing = listing_of(known)
+  print_at(world.now, "{name} {listing.heading}")
+  for line in listing.lines { Console.print("  {line}") }
 }
 
 fn print_at(now: Int, line: Str) { Console.print("{report.time(now)} {line}") }

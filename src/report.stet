@@ -2,6 +2,7 @@
 // name, by its id.
 import ./arrangement { Item, Place }
 import ./audit { Violation }
+import ./disputes { disputed_items, is_disputed, open_positions }
 import ./history { History, Outcome }
 import ./moves { Move }
 import ./network { Packet }
@@ -37,12 +38,41 @@ pub fn totals(known: History) -> Text {
   "{known.moves.size.with_noun("move", "moves")}, {skipped.with_commas()} skipped"
 }
 
-pub fn history_lines(known: History, names: [Text]) -> List<Text> {
+// What a device says when it's asked. The heading follows its name.
+pub data Listing { heading: Text, lines: List<Text> }
+
+pub fn tree_listing(known: History) -> Listing {
+  Listing { heading: "has {totals(known)}", lines: tree_lines(known) }
+}
+
+pub fn history_listing(known: History, names: [Text]) -> Listing {
+  Listing { heading: "has {totals(known)}", lines: history_lines(known, names) }
+}
+
+fn history_lines(known: History, names: [Text]) -> List<Text> {
   List.filled_by(known.moves.size, at => judged_move(known.moves[at], known.outcomes[at], names))
 }
 
+// Lists each item in dispute with where it's shown, and its open moves below it.
+pub fn dispute_listing(known: History, names: [Text]) -> Listing {
+  items = disputed_items(known)
+  var lines = List<Text>()
+  for item in items {
+    lines.push(match known.arrangement.place_of(item) {
+      some(container) => "{item}, shown in {container}"
+      none => "{item}, shown at the top level"
+    })
+
+    for at in open_positions(known, item) {
+      lines.push("  {judged_move(known.moves[at], known.outcomes[at], names)}")
+    }
+  }
+
+  Listing { heading: "has {items.size.with_noun("dispute", "disputes")}", lines }
+}
+
 // Lists every item that a move names, indented below its container, and in order of name.
-pub fn tree_lines(known: History) -> List<Text> {
+fn tree_lines(known: History) -> List<Text> {
   var contents = Map<Place, List<Item>>()
   for item in items_named(known.moves) {
     contents.get_or_insert(known.arrangement.place_of(item), []).push(item)
@@ -52,11 +82,15 @@ pub fn tree_lines(known: History) -> List<Text> {
   var lines = List<Text>(), to_list = List<(Item, Int)>()
   push_contents(edit to_list, contents, none, 0)
   while to_list.pop() is some((item, depth)) {
-    lines.push("{"  ".repeat(depth)}{item}")
+    lines.push(tree_line(known, item, depth))
     push_contents(edit to_list, contents, item, depth + 1)
   }
 
   lines
+}
+
+fn tree_line(known: History, item: Item, depth: Int) -> Text {
+  "{"  ".repeat(depth)}{item}{if is_disputed(known, item) { " (disputed)" } else { "" }}"
 }
 
 fn push_contents(

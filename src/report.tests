@@ -1,12 +1,9 @@
-import ./moves { Stamp }
+import ./node { Node }
 
 fn history_of(wishes: [(Text, Place)]) -> History {
-  var known = History.new()
-  for serial, (item, place) in wishes {
-    known.merge([Move { stamp: Stamp { counter: serial + 1, node: 0 }, serial, item, place }])
-  }
-
-  known
+  var ann = Node.start(0, 1, [])
+  for (item, place) in wishes { _ = ann.record(item, place) }
+  ann.history
 }
 
 expect time(0) == "0:00:00" and time(100 * 3600 + 61) == "100:01:01"
@@ -19,10 +16,33 @@ test "a tree is indented and sorted, and a history marks what's skipped" {
     ("room", "vase"),
     ("bin", none),
   ])
-  expect tree_lines(known) == ["bin", "room", "  lamp", "  tray", "    vase"]
+  expect tree_lines(known) == ["bin", "room (disputed)", "  lamp", "  tray", "    vase"]
   expect totals(known) == "5 moves, 1 skipped"
   expect history_lines(known, ["ann"])[3..]
     == ["4@ann room into vase (skipped: room would be inside itself)", "5@ann bin out"]
+}
+
+test "disputes are listed by name, each with where it's shown and all its open moves" {
+  known = history_of([
+    ("vase", "crate"),
+    ("vase", "tray"),
+    ("vase", "vase"),
+    ("lamp", "tray"),
+    ("tray", "lamp"),
+  ])
+  expect dispute_listing(known, ["ann"]) == Listing {
+    heading: "has 2 disputes",
+    lines: [
+      "tray, shown at the top level",
+      "  5@ann tray into lamp (skipped: tray would be inside itself)",
+      "vase, shown in tray",
+      "  2@ann vase into tray",
+      "  3@ann vase into vase (skipped: vase would be inside itself)",
+    ],
+  }
+
+  expect dispute_listing(history_of([]), ["ann"])
+    == Listing { heading: "has 0 disputes", lines: [] }
 }
 
 test "a broken promise names the nodes and the move" {
@@ -36,7 +56,7 @@ type Thing = vase | tray | crate | room | shelf
 
 test "a tree shows each item exactly once, below its container" (wishes: List<(Thing, Thing)>) {
   known = history_of(wishes.map(((item, into)) => ("{item.name}", some("{into.name}"))))
-  lines = tree_lines(known)
+  lines = tree_lines(known).map(line => "{line.trim_suffix(" (disputed)")}")
   for thing in Thing.all {
     is_named = wishes.any(((item, into)) => item == thing or into == thing)
     expect lines.count(line => line.trim() == thing.name) == if is_named { 1 } else { 0 }
@@ -48,4 +68,10 @@ test "a tree shows each item exactly once, below its container" (wishes: List<(T
     expect known.arrangement.place_of(line.trim()) == path.last()
     path.push(line.trim())
   }
+}
+
+test "a tree marks just the items in dispute" (wishes: List<(Thing, Thing)>) {
+  known = history_of(wishes.map(((item, into)) => ("{item.name}", some("{into.name}"))))
+  marked = tree_lines(known).filter_map(line => "{try line.trim().strip_suffix(" (disputed)")}")
+  expect marked.sorted() == disputed_items(known)
 }

@@ -15,6 +15,7 @@ pub type Command =
   | settle
   | show(NodeId)
   | history(NodeId)
+  | disputes(NodeId)
 
 // A node's id is the position of its name.
 pub data Script { names: List<Text>, commands: List<Command> } where names.size >= 1
@@ -34,6 +35,7 @@ table Verb | usage: Str {
   settle   | "settle"
   show     | "show NODE"
   history  | "history NODE"
+  disputes | "disputes NODE"
 }
 
 const nodes_come_first = "a script begins with: nodes NAME..."
@@ -134,6 +136,7 @@ fn parse_command(words: [Str], ids: Map<Text, NodeId>) -> Command {
     ["settle"] => :settle
     ["show", name] => :show(find_node(name, ids))
     ["history", name] => :history(find_node(name, ids))
+    ["disputes", name] => :disputes(find_node(name, ids))
     else => {
       verb = Verb.from_name(words[0]) else fail Problem { message: "there's no command {words[0]}" }
       fail misused(verb)

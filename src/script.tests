@@ -16,6 +16,7 @@ test "every command is read, and comments and blank lines are passed over" {
     settle
     show ann
     history bob
+    disputes ann
     """
   expect parse(text) == Script {
     names: ["ann", "bob"],
@@ -33,6 +34,7 @@ test "every command is read, and comments and blank lines are passed over" {
       :settle,
       :show(0),
       :history(1),
+      :disputes(0),
     ],
   }
 }
@@ -174,6 +176,10 @@ test "a mistake in a command says what was expected" {
   expect mistake_in("nodes a\ncrash") == "2: expected: crash NODE [after COUNT]"
   expect mistake_in("nodes a\nnetwork loss") == "2: expected: {Verb.network.usage}"
   expect mistake_in("nodes a\nmove a \u{1b}[2J out") == "2: a word has a control character in it"
+}
+
+test "a question with a word too few or too many is refused" {
+  expect mistake_in("nodes a\ndisputes{each("", " a vase")}") == "2: expected: disputes NODE"
 }
 
 test "a number that's out of range is refused" {
