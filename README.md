@@ -56,6 +56,8 @@ U+FEFF at the very start of a script is passed over.
 | `settle` | Brings every device back, lets all messages get through, and checks that the nodes agree. |
 | `show ann` | Prints ann's arrangement, with `(disputed)` after each item in dispute. |
 | `history ann` | Prints ann's moves, oldest first, and marks those that are skipped. |
+| `history ann vase` | Prints just the moves of vase itself. |
+| `where ann vase` | Prints the lines of `show` for vase and the containers around it. |
 | `disputes ann` | Lists the items in dispute on ann's device, each with its open moves, oldest first. |
 
 To load thousands of moves at once, take their device `offline` first, or put a `wait` after each.

@@ -273,6 +273,40 @@ test "a skipped move puts its item in dispute, until an ordinary move settles it
   })
 }
 
+test "a move replaces an earlier one on a device that lacks the move between them" with scenarios {
+  input = """
+    nodes ann bob cy
+    move ann vase into tray
+    wait 1s
+    offline cy
+    move ann vase into crate
+    wait 1s
+    online cy
+    move bob vase into shelf
+    wait 1s
+    history cy vase
+    disputes cy
+    """
+  with_tool(() => {
+    expect run_command("run", input: input) == printed("""
+      0:00:00 ann confirms 1@ann vase into tray
+      0:00:01 ann confirms 2@ann vase into crate
+      0:00:02 bob confirms 3@bob vase into shelf
+      0:00:03 cy has 2 moves of vase, 0 skipped
+        1@ann vase into tray
+        3@bob vase into shelf
+      0:00:03 cy has 0 disputes
+      """)
+  })
+}
+
+test "where with no item is refused, and nothing is recorded" with scenarios {
+  with_tool(() => {
+    expect run_command("run", input: "nodes ann\nmove ann vase into tray\nwhere ann\n")
+      == refused("line 3: expected: where NODE ITEM")
+  })
+}
+
 test "a trace shows repeated and lost messages" with scenarios {
   input =
     "nodes ann bob\nnetwork repeat 100%\nmove ann box into box\nwait 1s\nnetwork loss 100%\nwait 9s"

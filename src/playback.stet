@@ -40,6 +40,10 @@ fn obey(edit world: Simulation, command: Command, names: [Text]) {
     :show(id) => print_listing(world, id, names[id], known => report.tree_listing(known))
     :history(id) =>
       print_listing(world, id, names[id], known => report.history_listing(known, names))
+    :item_history(id, item) =>
+      print_listing(world, id, names[id], known => report.item_listing(known, item, names))
+    :locate(id, item) =>
+      print_listing(world, id, names[id], known => report.location_listing(known, item))
     :disputes(id) =>
       print_listing(world, id, names[id], known => report.dispute_listing(known, names))
   }

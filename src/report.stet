@@ -53,6 +53,35 @@ fn history_lines(known: History, names: [Text]) -> List<Text> {
   List.filled_by(known.moves.size, at => judged_move(known.moves[at], known.outcomes[at], names))
 }
 
+pub fn item_listing(known: History, item: Item, names: [Text]) -> Listing {
+  var lines = List<Text>(), skipped = 0
+  for at, move in known.moves {
+    if move.item != item { continue }
+    lines.push(judged_move(move, known.outcomes[at], names))
+    if known.outcomes[at] is :skipped { skipped += 1 }
+  }
+
+  count = lines.size.with_noun("move", "moves")
+  Listing { heading: "has {count} of {item}, {skipped.with_commas()} skipped", lines }
+}
+
+// Gives the lines of the tree for an item and the containers around it.
+pub fn location_listing(known: History, item: Item) -> Listing {
+  if not known.moves.any(move => move.item == item or move.place == item) {
+    return Listing { heading: "doesn't know {item}", lines: [] }
+  }
+
+  var path = List<Item>(), at: Place = item
+  while at is some(inner) {
+    path.push(inner)
+    at = known.arrangement.place_of(inner)
+  }
+
+  path.reverse()
+  lines = List.filled_by(path.size, depth => tree_line(known, path[depth], depth))
+  Listing { heading: "finds {item}", lines }
+}
+
 // Lists each item in dispute with where it's shown, and its open moves below it.
 pub fn dispute_listing(known: History, names: [Text]) -> Listing {
   items = disputed_items(known)

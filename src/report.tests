@@ -45,6 +45,18 @@ test "disputes are listed by name, each with where it's shown and all its open m
     == Listing { heading: "has 0 disputes", lines: [] }
 }
 
+test "an item's history has just its own moves, and counts those that are skipped" {
+  known = history_of([("tray", "room"), ("vase", "tray"), ("tray", "vase"), ("bin", "bin")])
+  expect item_listing(known, "tray", ["ann"]) == Listing {
+    heading: "has 2 moves of tray, 1 skipped",
+    lines: ["1@ann tray into room", "3@ann tray into vase (skipped: tray would be inside itself)"],
+  }
+
+  expect item_listing(known, "vase", ["ann"]).heading == "has 1 move of vase, 0 skipped"
+  expect item_listing(known, "room", ["ann"])
+    == Listing { heading: "has 0 moves of room, 0 skipped", lines: [] }
+}
+
 test "a broken promise names the nodes and the move" {
   move = history_of([("vase", "tray")]).moves[0]
   expect violation(:lost_move(1, move), ["ann", "bob"])
@@ -74,4 +86,22 @@ test "a tree marks just the items in dispute" (wishes: List<(Thing, Thing)>) {
   known = history_of(wishes.map(((item, into)) => ("{item.name}", some("{into.name}"))))
   marked = tree_lines(known).filter_map(line => "{try line.trim().strip_suffix(" (disputed)")}")
   expect marked.sorted() == disputed_items(known)
+}
+
+test "an item's location is its line of the tree, below those of its containers" (
+  wishes: List<(Thing, Thing)>,
+) {
+  known = history_of(wishes.map(((item, into)) => ("{item.name}", some("{into.name}"))))
+  var path = List<Text>(), unnamed = Set.of(Thing.all.map(thing => "{thing.name}"))
+  for line in tree_lines(known) {
+    path.truncate((line.size - line.trim().size) / 2)
+    path.push(line)
+    item = line.trim().trim_suffix(" (disputed)")
+    expect location_listing(known, item) == Listing { heading: "finds {item}", lines: path }
+    unnamed.swap_remove(item)
+  }
+
+  for item in unnamed {
+    expect location_listing(known, item) == Listing { heading: "doesn't know {item}", lines: [] }
+  }
 }

@@ -15,7 +15,9 @@ pub type Command =
   | settle
   | show(NodeId)
   | history(NodeId)
+  | item_history(NodeId, Item)
   | disputes(NodeId)
+  | locate(NodeId, Item)
 
 // A node's id is the position of its name.
 pub data Script { names: List<Text>, commands: List<Command> } where names.size >= 1
@@ -34,8 +36,9 @@ table Verb | usage: Str {
   wait     | "wait TIME"
   settle   | "settle"
   show     | "show NODE"
-  history  | "history NODE"
+  history  | "history NODE [ITEM]"
   disputes | "disputes NODE"
+  where    | "where NODE ITEM"
 }
 
 const nodes_come_first = "a script begins with: nodes NAME..."
@@ -136,7 +139,9 @@ fn parse_command(words: [Str], ids: Map<Text, NodeId>) -> Command {
     ["settle"] => :settle
     ["show", name] => :show(find_node(name, ids))
     ["history", name] => :history(find_node(name, ids))
+    ["history", name, item] => :item_history(find_node(name, ids), item)
     ["disputes", name] => :disputes(find_node(name, ids))
+    ["where", name, item] => :locate(find_node(name, ids), item)
     else => {
       verb = Verb.from_name(words[0]) else fail Problem { message: "there's no command {words[0]}" }
       fail misused(verb)

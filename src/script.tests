@@ -16,7 +16,9 @@ test "every command is read, and comments and blank lines are passed over" {
     settle
     show ann
     history bob
+    history bob vase
     disputes ann
+    where bob tray#4
     """
   expect parse(text) == Script {
     names: ["ann", "bob"],
@@ -34,7 +36,9 @@ test "every command is read, and comments and blank lines are passed over" {
       :settle,
       :show(0),
       :history(1),
+      :item_history(1, "vase"),
       :disputes(0),
+      :locate(1, "tray#4"),
     ],
   }
 }
@@ -180,6 +184,10 @@ test "a mistake in a command says what was expected" {
 
 test "a question with a word too few or too many is refused" {
   expect mistake_in("nodes a\ndisputes{each("", " a vase")}") == "2: expected: disputes NODE"
+  expect mistake_in("nodes a\nwhere{each("", " a", " a vase tray")}")
+    == "2: expected: where NODE ITEM"
+  expect mistake_in("nodes a\nhistory{each("", " a vase tray")}")
+    == "2: expected: history NODE [ITEM]"
 }
 
 test "a number that's out of range is refused" {
