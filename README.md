@@ -51,7 +51,7 @@ U+FEFF at the very start of a script is passed over.
 | `move ann vase out` | Records a move to the top level. |
 | `offline ann`, `online ann` | Cuts a device off, or connects it again. |
 | `crash ann`, `restart ann` | Cuts a device's power, or starts it from the moves that it has saved. |
-| `crash ann after 2` | Crashes it as it begins its third action from now. Each save, confirmation, report and message sent is an action. |
+| `crash ann after 2` | Crashes it as it begins its third action from now. Each save, confirmation, report, warning and message sent is an action. |
 | `wait 5m` | Lets time pass. Messages only travel during `wait` and `settle`. |
 | `settle` | Brings every device back, lets all messages get through, and checks that the nodes agree. |
 | `show ann` | Prints ann's arrangement, with `(disputed)` after each item in dispute. |
@@ -82,6 +82,9 @@ other than where it's shown:
         3@bob cup into crate
 
 To settle it, find the object and record an ordinary `move`, even to where it's already shown.
+
+A device prints `now disputes` when a message puts an item in dispute, and `no longer disputes` when
+a message ends that. Its own moves and its restarts print no such warning.
 
 ## What's proved, and what isn't
 

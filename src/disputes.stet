@@ -16,3 +16,21 @@ pub fn disputed_items(known: History) -> List<Item> {
 pub fn open_positions(known: History, item: Item) -> List<Size> {
   known.open.of(item).map(entry => entry.at).sorted()
 }
+
+// Brings a set of disputed items up to date for these items. Returns those that came into dispute
+// or out of it, in order of name.
+pub fn refresh(edit disputed: Set<Item>, known: History, items: [Item]) -> List<Item> {
+  var changed = List<Item>()
+  for item in Set.of(items) {
+    has_changed = if is_disputed(known, item) {
+      disputed.add(item)
+    } else {
+      disputed.swap_remove(item)
+    }
+
+    if has_changed { changed.push(item) }
+  }
+
+  changed.sort()
+  changed
+}

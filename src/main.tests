@@ -32,12 +32,19 @@ test "a move is skipped when an older one arrives, and applied again after anoth
       0:00:00 bob confirms 1@bob tray out
       0:00:00 cy confirms 1@cy crate into tray
       0:00:00 cy now skips 1@cy crate into tray
+      0:00:00 cy now disputes crate
       0:00:10 ann now skips 1@cy crate into tray
+      0:00:10 ann now disputes crate
       0:00:10 cy has 2 moves, 1 skipped
         crate (disputed)
           tray
       0:00:10 ann now applies 1@cy crate into tray
+      0:00:10 ann no longer disputes crate
+      0:00:10 ann now disputes tray
+      0:00:10 bob now disputes tray
       0:00:10 cy now applies 1@cy crate into tray
+      0:00:10 cy no longer disputes crate
+      0:00:10 cy now disputes tray
       0:00:10 settled: all nodes agree on 3 moves, 0 skipped
       0:00:10 cy has 3 moves, 0 skipped
         1@ann tray into crate
@@ -56,6 +63,8 @@ test "in a tie, the device that's named first has the older move" with scenarios
     expect run_command("run", input: input) == printed("""
       0:00:00 ann confirms 1@ann vase into tray
       0:00:00 zoe confirms 1@zoe vase into crate
+      0:00:00 zoe now disputes vase
+      0:00:00 ann now disputes vase
       0:00:00 settled: all nodes agree on 2 moves, 0 skipped
       0:00:00 ann has 2 moves, 0 skipped
         1@zoe vase into crate
@@ -307,6 +316,250 @@ test "where with no item is refused, and nothing is recorded" with scenarios {
   })
 }
 
+test "an object that was moved offline is disputed, through a restart, until it's found"
+    with scenarios {
+  input = """
+    nodes ann bob
+    move ann tray into room
+    wait 1s
+    offline ann
+    move bob vase into crate
+    move bob cup into shelf
+    move bob vase into shelf
+    wait 1h
+    move ann vase into tray
+    online ann
+    wait 10s
+    restart ann
+    disputes ann
+    show ann
+    move ann vase into tray
+    disputes ann
+    wait 1s
+    where bob vase
+    history bob vase
+    """
+  with_tool(() => {
+    expect run_command("run", input: input) == printed("""
+      0:00:00 ann confirms 1@ann tray into room
+      0:00:01 bob confirms 2@bob vase into crate
+      0:00:01 bob confirms 3@bob cup into shelf
+      0:00:01 bob confirms 4@bob vase into shelf
+      1:00:01 ann confirms 2@ann vase into tray
+      1:00:10 ann now disputes vase
+      1:00:10 bob now disputes vase
+      1:00:11 ann crashes
+      1:00:11 ann restarts with 5 moves
+      1:00:11 ann has 1 dispute
+        vase, shown in shelf
+          2@ann vase into tray
+          4@bob vase into shelf
+      1:00:11 ann has 5 moves, 0 skipped
+        crate
+        room
+          tray
+        shelf
+          cup
+          vase (disputed)
+      1:00:11 ann confirms 5@ann vase into tray
+      1:00:11 ann has 0 disputes
+      1:00:11 bob no longer disputes vase
+      1:00:12 bob finds vase
+        room
+          tray
+            vase
+      1:00:12 bob has 4 moves of vase, 0 skipped
+        2@ann vase into tray
+        2@bob vase into crate
+        4@bob vase into shelf
+        5@ann vase into tray
+      """)
+  })
+}
+
+test "two people who name the same place cause no dispute, even when they settle one"
+    with scenarios {
+  input = """
+    nodes ann bob
+    move ann vase into tray
+    move bob vase into tray
+    move ann urn into crate
+    move bob urn out
+    move ann cup into tray
+    move bob cup into crate
+    wait 1s
+    disputes ann
+    move ann urn out
+    move bob urn out
+    move ann cup into shelf
+    move bob cup into tray
+    wait 1s
+    disputes bob
+    """
+  with_tool(() => {
+    expect run_command("run", input: input) == printed("""
+      0:00:00 ann confirms 1@ann vase into tray
+      0:00:00 bob confirms 1@bob vase into tray
+      0:00:00 ann confirms 2@ann urn into crate
+      0:00:00 bob confirms 2@bob urn out
+      0:00:00 ann confirms 3@ann cup into tray
+      0:00:00 bob confirms 3@bob cup into crate
+      0:00:00 bob now disputes urn
+      0:00:00 ann now disputes urn
+      0:00:00 bob now disputes cup
+      0:00:00 ann now disputes cup
+      0:00:01 ann has 2 disputes
+        cup, shown in crate
+          3@ann cup into tray
+          3@bob cup into crate
+        urn, shown at the top level
+          2@ann urn into crate
+          2@bob urn out
+      0:00:01 ann confirms 4@ann urn out
+      0:00:01 bob confirms 4@bob urn out
+      0:00:01 ann confirms 5@ann cup into shelf
+      0:00:01 bob confirms 5@bob cup into tray
+      0:00:01 bob now disputes cup
+      0:00:01 ann now disputes cup
+      0:00:02 bob has 1 dispute
+        cup, shown in tray
+          5@ann cup into shelf
+          5@bob cup into tray
+      """)
+  })
+}
+
+test "a device that has a peer's later move doesn't replace the earlier one that it lacks"
+    with scenarios {
+  input = """
+    nodes ann bob
+    offline bob
+    move bob vase into tray
+    online bob
+    move bob urn into tray
+    wait 1s
+    move ann vase into crate
+    move ann urn into crate
+    wait 10s
+    disputes ann
+    disputes bob
+    """
+  with_tool(() => {
+    expect run_command("run", input: input) == printed("""
+      0:00:00 bob confirms 1@bob vase into tray
+      0:00:00 bob confirms 2@bob urn into tray
+      0:00:01 ann confirms 3@ann vase into crate
+      0:00:01 ann confirms 4@ann urn into crate
+      0:00:01 bob now disputes vase
+      0:00:10 ann now disputes vase
+      0:00:11 ann has 1 dispute
+        vase, shown in crate
+          1@bob vase into tray
+          3@ann vase into crate
+      0:00:11 bob has 1 dispute
+        vase, shown in crate
+          1@bob vase into tray
+          3@ann vase into crate
+      """)
+  })
+}
+
+test "a replay of one item's move begins and ends the dispute of another" with scenarios {
+  input = """
+    nodes ann bob cy
+    move bob crate into room
+    wait 1s
+    offline cy
+    move ann tray into crate
+    move ann cup into tray
+    move bob urn into room
+    move bob crate into tray
+    move cy tray out
+    wait 1s
+    disputes bob
+    where bob cup
+    online cy
+    wait 10s
+    disputes bob
+    """
+  with_tool(() => {
+    expect run_command("run", input: input) == printed("""
+      0:00:00 bob confirms 1@bob crate into room
+      0:00:01 ann confirms 2@ann tray into crate
+      0:00:01 ann confirms 3@ann cup into tray
+      0:00:01 bob confirms 2@bob urn into room
+      0:00:01 bob confirms 3@bob crate into tray
+      0:00:01 cy confirms 2@cy tray out
+      0:00:01 bob now skips 3@bob crate into tray
+      0:00:01 bob now disputes crate
+      0:00:01 ann now skips 3@bob crate into tray
+      0:00:01 ann now disputes crate
+      0:00:02 bob has 1 dispute
+        crate, shown in room
+          1@bob crate into room
+          3@bob crate into tray (skipped: crate would be inside itself)
+      0:00:02 bob finds cup
+        room
+          crate (disputed)
+            tray
+              cup
+      0:00:10 ann now applies 3@bob crate into tray
+      0:00:10 ann no longer disputes crate
+      0:00:10 ann now disputes tray
+      0:00:10 bob now applies 3@bob crate into tray
+      0:00:10 bob no longer disputes crate
+      0:00:10 bob now disputes tray
+      0:00:10 cy now disputes tray
+      0:00:12 bob has 1 dispute
+        tray, shown at the top level
+          2@ann tray into crate
+          2@cy tray out
+      """)
+  })
+}
+
+test "a warning that a crash cuts off isn't repeated, and the dispute is still listed"
+    with scenarios {
+  input = """
+    nodes ann bob
+    move ann vase into tray
+    move bob vase into crate
+    crash bob after 1
+    wait 1s
+    disputes bob
+    where bob vase
+    history bob vase
+    restart bob
+    move bob vase into vase
+    disputes bob
+    where bob tray
+    where bob urn
+    history bob tray
+    """
+  with_tool(() => {
+    expect run_command("run", input: input) == printed("""
+      0:00:00 ann confirms 1@ann vase into tray
+      0:00:00 bob confirms 1@bob vase into crate
+      0:00:00 bob crashes
+      0:00:00 ann now disputes vase
+      0:00:01 bob is down
+      0:00:01 bob is down
+      0:00:01 bob is down
+      0:00:01 bob restarts with 2 moves
+      0:00:01 bob confirms 2@bob vase into vase (skipped: vase would be inside itself)
+      0:00:01 bob has 1 dispute
+        vase, shown in crate
+          1@ann vase into tray
+          1@bob vase into crate
+          2@bob vase into vase (skipped: vase would be inside itself)
+      0:00:01 bob finds tray
+        tray
+      0:00:01 bob doesn't know urn
+      0:00:01 bob has 0 moves of tray, 0 skipped
+      """)
+  })
+}
+
 test "a trace shows repeated and lost messages" with scenarios {
   input =
     "nodes ann bob\nnetwork repeat 100%\nmove ann box into box\nwait 1s\nnetwork loss 100%\nwait 9s"
@@ -315,6 +568,7 @@ test "a trace shows repeated and lost messages" with scenarios {
       0:00:00 ann confirms 1@ann box into box (skipped: box would be inside itself)
       0:00:00 delivered: 1 move from ann to bob
       0:00:00 bob now skips 1@ann box into box
+      0:00:00 bob now disputes box
       0:00:00 delivered: 1 move from ann to bob
       0:00:10 lost: a summary from ann to bob
       0:00:10 lost: a summary from bob to ann

@@ -4,6 +4,7 @@
 part proofs/node
 
 import ./arrangement { Item, Place }
+import ./disputes
 import ./history { History, Outcome }
 import ./inventory { Inventory, Summary, covers, has_serial, is_honest }
 import ./moves { Move, NodeId, Stamp, had, is_consistent, is_older }
@@ -13,9 +14,10 @@ pub type Message =
   | summary(Frozen<Summary>)  // asks for all that the sender lacks
 
 pub type Action =
-  | save(Move)              // add it to the journal, and don't go on until it's durable
+  | save(Move)  // add it to the journal, and don't go on until it's durable
   | confirm(Move, Outcome)  // tell the staff member that their move is recorded
-  | report(Move, Outcome)   // tell the staff that a move is newly skipped, or no longer skipped
+  | report(Move, Outcome)  // tell the staff that a move is newly skipped, or no longer skipped
+  | warn(Item, is_disputed: Bool)  // tell the staff that a dispute has begun or ended
   | send(to: NodeId, Message)
 
 pub type Node {
@@ -23,6 +25,7 @@ pub type Node {
   pub readonly node_count: Size,
   pub readonly history: History,
   inventory: Inventory,
+  disputed: Set<Item>,  // what a message's warnings compare with
 }
   claim @id < @node_count
   claim every method { @id == old @id and @node_count == old @node_count }
@@ -48,7 +51,7 @@ pub fn Node.start(id: NodeId, node_count: Size, journal: [Move]) -> Node {
   var history = History.new(), inventory = Inventory.new()
   history.merge(journal)
   inventory.add_all(journal)
-  Node { id, node_count, history, inventory }
+  Node { id, node_count, history, inventory, disputed: Set.of(disputes.disputed_items(history)) }
 }
 
 // Records a staff member's move. It needs no network.
@@ -101,6 +104,7 @@ pub fn Node.record(edit self, item: Item, place: Place) -> List<Action> {
 
   @history.append(move)
   @inventory.add(move)
+  _ = disputes.refresh(edit @disputed, @history, [item])  // A node's own move causes no warning.
 
   outcome = @history.outcomes[@history.outcomes.size - 1]
   var actions: List<Action> = [:save(move), :confirm(move, outcome)]
@@ -289,7 +293,11 @@ fn Node.learn(edit self, arrivals: [Move]) -> List<Action> {
     only_replayed_are_rejudged(old @history, @history, first_replayed, was_skipped, at)
   }
 
-  fresh.map(move => Action.save(move)) + reports(@history, first_replayed, was_skipped)
+  news = fresh.map(move => Action.save(move)) + reports(@history, first_replayed, was_skipped)
+
+  // A dispute can only begin or end if one of its item's moves is new, or is judged differently.
+  changed = disputes.refresh(edit @disputed, @history, items_in(news))
+  news + changed.map(item => Action.warn(item, is_disputed: @disputed.has(item)))
 }
 
 fn Node.remember(edit self, fresh: [Move]) {
@@ -310,6 +318,12 @@ fn Node.remember(edit self, fresh: [Move]) {
   proof moves.consistent_parts(@history.moves, fresh)
   @history.merge(fresh)
   @inventory.add_all(fresh)
+}
+
+fn items_in(actions: [Action]) -> List<Item> {
+  actions.filter_map(action => {
+    if action is :save(move) | :report(move, _) { move.item } else { none }
+  })
 }
 
 fn skipped_from(history: History, first: Size) -> Set<Stamp> {

@@ -65,9 +65,32 @@ test "a replay reports each move that it newly skips or stops skipping, and no o
   _ = bob.make("box", "box")
   contested = bob.make("crate", "tray")
 
-  expect bob.receive(0, :moves([older[0]])) == [:save(older[0]), :report(contested, :skipped)]
-  expect bob.receive(0, :moves([older[1]]))
-    == [:save(older[1]), :report(contested, :applied(from: none))]
+  expect bob.receive(0, :moves([older[0]]))
+    == [:save(older[0]), :report(contested, :skipped), :warn("crate", is_disputed: true)]
+  expect bob.receive(0, :moves([older[1]])) == [
+    :save(older[1]),
+    :report(contested, :applied(from: none)),
+    :warn("crate", is_disputed: false),
+  ]
+}
+
+test "a message's warnings come last, by name, and compare only its start with its end" {
+  var ann = fresh_node(0), bob = fresh_node(1)
+  for item in ["vase", "lamp", "urn"] { _ = bob.make(item, "tray") }
+  _ = bob.receive(0, :moves([ann.make("mask", "mask")]))
+  _ = ann.receive(1, :moves([bob.history.moves[3]]))
+
+  // Alone, cy's move would put urn in dispute. But ann's has both it and bob's, and replaces them.
+  var cy = fresh_node(2)
+  early = cy.make("urn", "crate")
+  _ = ann.receive(2, :moves([early]))
+  sent = [early] + ["vase", "mask", "lamp", "urn"].map(item => ann.make(item, none))
+  expect bob.receive(0, :moves(sent))
+    == sent.map(move => Action.save(move)) + [
+      :warn("lamp", is_disputed: true),
+      :warn("mask", is_disputed: false),
+      :warn("vase", is_disputed: true),
+    ]
 }
 
 test "the timer asks every peer" {

@@ -17,6 +17,8 @@ pub fn event(happened: Event, names: [Text]) -> Text {
     :confirmed(id, move, outcome) => "{names[id]} confirms {judged_move(move, outcome, names)}"
     :rejudged(id, move, :skipped) => "{names[id]} now skips {stamped_move(move, names)}"
     :rejudged(id, move, :applied(_)) => "{names[id]} now applies {stamped_move(move, names)}"
+    :warned(id, item, true) => "{names[id]} now disputes {item}"
+    :warned(id, item, false) => "{names[id]} no longer disputes {item}"
     :not_recorded(id, item, place) => "{names[id]} is down, and can't record {wish(item, place)}"
     :crashed(id) => "{names[id]} crashes"
     :restarted(id, move_count) =>

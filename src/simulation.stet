@@ -12,6 +12,7 @@ const timer_seconds = 10
 pub type Event =
   | confirmed(NodeId, Move, Outcome)
   | rejudged(NodeId, Move, Outcome)
+  | warned(NodeId, Item, is_disputed: Bool)
   | not_recorded(NodeId, Item, Place)  // The device was down.
   | crashed(NodeId)
   | restarted(NodeId, move_count: Size)
@@ -157,6 +158,7 @@ fn Simulation.carry_out(edit self, id: NodeId, take actions: List<Action>) {
         @devices[id].confirmed.push(move)
       }
       :report(move, outcome) => Watcher.see(@now, :rejudged(id, move, outcome))
+      :warn(item, is_disputed) => Watcher.see(@now, :warned(id, item, is_disputed))
       :send(to, message) => @send(Packet { from: id, to, message })
     }
   }

@@ -1,3 +1,4 @@
+import ./disputes { disputed_items, open_positions }
 import ./moves { Stamp }
 
 // Notes each confirmation, as a staff member would, and all else that happens.
@@ -340,6 +341,85 @@ test "a report follows the saves, and a restart doesn't make it again" {
   expect simulation.history_on(1).moves.size == min(action_count, 2)
   expect Watcher.events.count(event => event is :rejudged(1, _, _))
     == if action_count == 3 { 1 } else { 0 }
+}
+
+test "staff who follow the warnings know just which items their device disputes" (
+  steps: List<Step>,
+  seed: Int,
+) {
+  var simulation = Simulation.new(3, seed), told = List.filled(3, Set<Item>()), heard = 0
+  simulation.set_conditions(Conditions { loss: 30, repeat: 30, max_delay: 60 })
+  for step in steps {
+    simulation.take_step(step)
+    for event in Watcher.events[heard..] {
+      match event {
+        :warned(id, item, true) => expect told[id].add(item)
+        :warned(id, item, false) => expect told[id].swap_remove(item)
+        // Their own move settles a dispute, or starts one if it's skipped.
+        :confirmed(id, move, :applied(_)) => told[id].swap_remove(move.item)
+        :confirmed(id, move, :skipped) => told[id].add(move.item)
+        :restarted(id, _) => told[id] = Set.of(disputed_items(simulation.history_on(id)))
+        else => {}
+      }
+    }
+
+    heard = Watcher.events.size
+    for id, device in simulation.devices {
+      if device.node is some(running) { expect told[id] == Set.of(disputed_items(running.history)) }
+    }
+  }
+}
+
+test "whatever fails, no move is overruled in silence" (steps: List<Step>, seed: Int) {
+  // `had` has each move's device's journal, as it was just before that move.
+  var simulation = Simulation.new(3, seed), had = Map<Stamp, List<Move>>()
+  simulation.set_conditions(Conditions { loss: 30, repeat: 30, max_delay: 60 })
+  for step in steps {
+    simulation.take_step(step)
+    for id, device in simulation.devices {
+      for at, move in device.journal {
+        if move.stamp.node == id and not had.has(move.stamp) {
+          had[move.stamp] = device.journal[..at]
+        }
+      }
+    }
+
+    for device in simulation.devices {
+      known = device.node?.history else continue
+      (skipped, disputed) = (skipped_stamps(known), disputed_items(known))
+      for at, move in known.moves {
+        is_replaced = known.moves.any(other => {
+          other.item == move.item and not skipped.has(other.stamp) and had[other.stamp].has(move)
+        })
+
+        expect open_positions(known, move.item).has(at) == not is_replaced
+        expect is_replaced
+          or move.place == known.arrangement.place_of(move.item)
+          or disputed.has(move.item)
+      }
+    }
+  }
+}
+
+test "each warning is an action, and a restart doesn't make one that was cut off" {
+  action_count = each(0..=2)
+  var simulation = Simulation.new(2, 1)
+  simulation.set_online(0, false)
+  for item in ["vase", "lamp"] {
+    simulation.record(0, item, "tray")
+    simulation.record(1, item, "crate")
+  }
+
+  simulation.wait(1)
+  simulation.set_online(0, true)
+  simulation.crash_after(1, 4 + action_count)  // It first asks, answers and saves two moves.
+  simulation.wait(10)
+  simulation.restart(1)
+  simulation.settle()
+  warned =
+    Watcher.events.filter_map(event => if event is :warned(1, item, _) { item } else { none })
+  expect warned == ["lamp", "vase"][..action_count]
+  expect disputed_items(simulation.history_on(1)) == ["lamp", "vase"]
 }
 
 test "the timers alone bring nodes to agree, on a network that stays bad" {

@@ -27,7 +27,7 @@ spec fn is_safe_action(
     :save(move) =>
       next.history.moves.has(move) and (move.stamp.node == id or author_has(devices, move))
     :confirm(move, _) => move.stamp.node == id and actions[..at].has(:save(move))
-    :report(_, _) => true
+    :report(_, _) | :warn(_, _) => true
     :send(to, :moves(carried)) => to < devices.size
       and every move in carried { journal.has(move) or actions[..at].has(:save(move)) }
     :send(to, :summary(summary)) => to < devices.size and is_honest(summary, journal)
