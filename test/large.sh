@@ -43,3 +43,36 @@ for conditions in '' 'loss 25% repeat 20% delay 40s'; do
   timeout 10 "$PROGRAM" run script > out || { echo "40 hours failed, or took too long"; exit 1; }
   test "$(grep -c '^40:00:00 d[0-9]* has 20 moves' out)" = 20
 done
+
+# Plays the file script in under 10 seconds.
+play_quickly() {
+  timeout 10 "$PROGRAM" run script > out || { echo "$1 failed, or took too long"; exit 1; }
+}
+
+# Three devices in turn move one item 50,000 times. $1 comes first, and $2 is where a puts it.
+move_in_turn() {
+  awk -v first="$1" -v place="$2" 'BEGIN {
+    print "nodes a b c\n" first
+    for (i = 0; i < 50000; i++) {
+      printf "move %c vase into %s\nwait 1s\n", 97 + i % 3, i % 3 ? "tray" i % 7 : place
+    }
+    print "settle\ndisputes b"
+  }' > script
+  play_quickly "50,000 moves of one item"
+}
+
+move_in_turn '' crate
+grep -q 'b has 0 disputes' out
+test "$(grep -c 'disputes vase' out)" = 0
+
+move_in_turn 'network loss 25% repeat 20% delay 40s' crate
+grep -q 'agree on 50,000 moves' out
+
+# None of a's 16,667 skipped moves is replaced, since no other device had them.
+move_in_turn 'offline a' vase
+grep -q 'b has 1 dispute' out
+test "$(grep -c '^    [0-9]*@' out)" = 16668
+
+"$PROGRAM" generate --nodes 5 --moves 10000 > script
+play_quickly "10,000 generated moves"
+grep -q 'settled: all nodes agree' out

@@ -32,10 +32,12 @@ cat > expected <<'END'
 0:00:00 ann confirms 1@ann tray into crate
 0:00:00 bob confirms 1@bob crate into tray
 3:00:00 ann now skips 1@bob crate into tray
+3:00:00 ann now disputes crate
 3:00:00 bob now skips 1@bob crate into tray
+3:00:00 bob now disputes crate
 3:00:00 settled: all nodes agree on 2 moves, 1 skipped
 3:00:00 bob has 2 moves, 1 skipped
-  crate
+  crate (disputed)
     tray
 END
 expect_exit 0 "$PROGRAM" run script
