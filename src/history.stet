@@ -18,6 +18,7 @@ pub type History {
   // Each outcome is a judgment against all the older moves that are known now.
   claim @outcomes.size == @moves.size
   claim every i in 0..@moves.size { is_judged(@outcomes[i], replayed(@moves[..i]), @moves[i]) }
+  claim @open.is_true_of(@moves, @outcomes)
 
 pub fn History.new() -> History {
   claim result.moves.is_empty()
@@ -55,6 +56,14 @@ pub fn History.append(edit self, take move: Move) {
   }
 
   @open.push(move, is_skipped)
+  proof open_moves.push_keeps_true(
+    old @open,
+    @open,
+    @moves,
+    old @outcomes,
+    move,
+    @outcomes[@moves.size],
+  )
   @moves.push(move)
 }
 
@@ -140,6 +149,7 @@ fn History.undo_last(edit self) -> Move {
   outcome = @outcomes.remove(@outcomes.size - 1)
   if outcome is :applied(from) { @arrangement.put(move.item, from) }
   @open.pop(move)
+  proof open_moves.pop_keeps_true(old @open, @open, @moves, @outcomes, move, outcome)
   move
 }
 

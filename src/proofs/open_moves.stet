@@ -1,0 +1,166 @@
+// Why the open moves stay true of a history as moves are made and undone.
+part of open_moves
+
+spec fn OpenMoves.has_just_open(self, moves: [Move], outcomes: [Outcome]) -> Bool {
+  every item: Item {
+    every entry: Entry {
+      @has(item, entry)
+        == (stands_for(entry, moves, item) and is_open_until(moves, outcomes, entry.at, moves.size))
+    }
+  }
+}
+
+spec fn OpenMoves.closed(self, later: Int, entry: Entry) -> Bool {
+  0 <= later < @closed_by.size and @closed_by[later].has(entry)
+}
+
+spec fn OpenMoves.can_undo(self, moves: [Move], outcomes: [Outcome]) -> Bool {
+  every later in 0..moves.size {
+    every entry: Entry {
+      @closed(later, entry)
+        == (stands_for(entry, moves, moves[later].item)
+          and replaces(moves, outcomes, later, entry.at)
+          and is_open_until(moves, outcomes, entry.at, later))
+    }
+  }
+}
+
+spec fn is_entry_of(entry: Entry, move: Move, at: Int) -> Bool {
+  entry.author == move.stamp.node and entry.serial == move.serial and entry.at == at
+}
+
+pub spec fn is_pushed(before: OpenMoves, after: OpenMoves, move: Move, is_skipped: Bool) -> Bool {
+  last = before.closed_by.size
+  after.closed_by.size == last + 1
+    and before.closed_by.is_prefix_of(after.closed_by)
+    and (every entry: Entry {
+      after.closed(last, entry)
+        == (not is_skipped
+          and before.has(move.item, entry)
+          and move.holdings.covers(entry.author, entry.serial))
+    })
+    and (every item: Item {
+      every entry: Entry {
+        after.has(item, entry)
+          == if item == move.item {
+            is_entry_of(entry, move, last)
+              or (before.has(item, entry) and not after.closed(last, entry))
+          } else {
+            before.has(item, entry)
+          }
+      }
+    })
+}
+
+pub spec fn is_popped(before: OpenMoves, after: OpenMoves, move: Move) -> Bool {
+  last = after.closed_by.size
+  before.closed_by.size == last + 1
+    and after.closed_by.is_prefix_of(before.closed_by)
+    and (every item: Item {
+      every entry: Entry {
+        after.has(item, entry)
+          == if item == move.item {
+            before.closed(last, entry)
+              or (before.has(item, entry) and not is_entry_of(entry, move, last))
+          } else {
+            before.has(item, entry)
+          }
+      }
+    })
+}
+
+// A move at the end changes nothing about which earlier moves replace which.
+proof fn earlier_moves_are_unchanged(
+  moves: [Move],
+  outcomes: [Outcome],
+  move: Move,
+  outcome: Outcome,
+  at: Int,
+  end: Int,
+) {
+  require outcomes.size == moves.size, end <= moves.size
+  claim is_open_until(moves + [move], outcomes + [outcome], at, end)
+    == is_open_until(moves, outcomes, at, end)
+
+  prove every later in 0..end {
+    replaces(moves + [move], outcomes + [outcome], later, at)
+      == replaces(moves, outcomes, later, at)
+  }
+}
+
+pub proof fn push_keeps_true(
+  before: OpenMoves,
+  after: OpenMoves,
+  moves: [Move],
+  outcomes: [Outcome],
+  move: Move,
+  outcome: Outcome,
+) {
+  require before.is_true_of(moves, outcomes), is_pushed(before, after, move, outcome is :skipped)
+  claim after.is_true_of(moves + [move], outcomes + [outcome])
+
+  longer = moves + [move]
+  judged = outcomes + [outcome]
+  prove every item: Item {
+    every entry: Entry {
+      after.has(item, entry)
+        == (stands_for(entry, longer, item)
+          and is_open_until(longer, judged, entry.at, longer.size))
+    }
+  } by {
+    earlier_moves_are_unchanged(moves, outcomes, move, outcome, entry.at, moves.size)
+    prove is_open_until(longer, judged, entry.at, longer.size)
+      == (is_open_until(longer, judged, entry.at, moves.size)
+        and not replaces(longer, judged, moves.size, entry.at))
+  }
+
+  prove every later in 0..longer.size {
+    every entry: Entry {
+      after.closed(later, entry)
+        == (stands_for(entry, longer, longer[later].item)
+          and replaces(longer, judged, later, entry.at)
+          and is_open_until(longer, judged, entry.at, later))
+    }
+  } by {
+    earlier_moves_are_unchanged(moves, outcomes, move, outcome, entry.at, later)
+    prove if later < moves.size { after.closed(later, entry) == before.closed(later, entry) }
+  }
+}
+
+pub proof fn pop_keeps_true(
+  before: OpenMoves,
+  after: OpenMoves,
+  moves: [Move],
+  outcomes: [Outcome],
+  move: Move,
+  outcome: Outcome,
+) {
+  require before.is_true_of(moves + [move], outcomes + [outcome]), is_popped(before, after, move)
+  claim after.is_true_of(moves, outcomes)
+
+  longer = moves + [move]
+  judged = outcomes + [outcome]
+  prove every item: Item {
+    every entry: Entry {
+      after.has(item, entry)
+        == (stands_for(entry, moves, item) and is_open_until(moves, outcomes, entry.at, moves.size))
+    }
+  } by {
+    earlier_moves_are_unchanged(moves, outcomes, move, outcome, entry.at, moves.size)
+    prove is_open_until(longer, judged, entry.at, longer.size)
+      == (is_open_until(longer, judged, entry.at, moves.size)
+        and not replaces(longer, judged, moves.size, entry.at))
+  }
+
+  prove every later in 0..moves.size {
+    every entry: Entry {
+      after.closed(later, entry)
+        == (stands_for(entry, moves, moves[later].item)
+          and replaces(moves, outcomes, later, entry.at)
+          and is_open_until(moves, outcomes, entry.at, later))
+    }
+  } by {
+    earlier_moves_are_unchanged(moves, outcomes, move, outcome, entry.at, later)
+    prove after.closed(later, entry) == before.closed(later, entry)
+  }
+}
