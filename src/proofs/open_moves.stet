@@ -164,3 +164,20 @@ pub proof fn pop_keeps_true(
     prove after.closed(later, entry) == before.closed(later, entry)
   }
 }
+
+// What `is_true_of` says about one item, in terms of positions.
+pub proof fn has_each_open_move(open: OpenMoves, moves: [Move], outcomes: [Outcome], item: Item) {
+  require open.is_true_of(moves, outcomes)
+  claim every entry: Entry {
+    open.has(item, entry)
+      == (stands_for(entry, moves, item) and is_open_until(moves, outcomes, entry.at, moves.size))
+  }
+
+  claim every at: Size {
+    if at < moves.size
+        and moves[at].item == item
+        and is_open_until(moves, outcomes, at, moves.size) {
+      open.has(item, Entry { author: moves[at].stamp.node, serial: moves[at].serial, at })
+    }
+  }
+}
