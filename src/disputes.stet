@@ -1,6 +1,8 @@
 // Which items are in doubt, because an open move names a place other than where they're shown.
+part proofs/disputes
+
 import ./arrangement { Item }
-import ./history { History }
+import ./history { History, replayed }
 import ./open_moves { is_open_until, replaces }
 
 pub fn is_disputed(known: History, item: Item) -> Bool {
@@ -40,8 +42,37 @@ pub fn open_positions(known: History, item: Item) -> List<Size> {
 // Brings a set of disputed items up to date for these items. Returns those that came into dispute
 // or out of it, in order of name.
 pub fn refresh(edit disputed: Set<Item>, known: History, items: [Item]) -> List<Item> {
+  claim every item: Item {
+    disputed.has(item)
+      == if items.has(item) { in_dispute(known, item) } else { (old disputed).has(item) }
+  }
+
+  claim every item: Item {
+    result.has(item) == (disputed.has(item) != (old disputed).has(item))
+  }
+
+  claim are_in_name_order(result)
+
   var changed = List<Item>()
-  for item in Set.of(items) {
+  distinct = Set.of(items)
+  for item in distinct {
+    invariant every other: Item {
+      disputed.has(other)
+        == if items.has(other) and not _rest.has(other) {
+          in_dispute(known, other)
+        } else {
+          (old disputed).has(other)
+        }
+    }
+
+    invariant every other: Item {
+      changed.has(other) == (disputed.has(other) != (old disputed).has(other))
+    }
+
+    invariant every j in 0..changed.size {
+      every i in 0..j { changed[i] != changed[j] }
+    }
+
     has_changed = if is_disputed(known, item) {
       disputed.add(item)
     } else {

@@ -4,7 +4,7 @@
 part proofs/node
 
 import ./arrangement { Item, Place }
-import ./disputes
+import ./disputes { are_alike_for, are_in_name_order, in_dispute }
 import ./history { History, Outcome }
 import ./inventory { Inventory, Summary, covers, has_serial, is_honest }
 import ./moves { Move, NodeId, Stamp, had, is_consistent, is_older }
@@ -28,6 +28,7 @@ pub type Node {
   disputed: Set<Item>,  // what a message's warnings compare with
 }
   claim @id < @node_count
+  claim every item: Item { @disputed.has(item) == in_dispute(@history, item) }
   claim every method { @id == old @id and @node_count == old @node_count }
 
 // The inventory has just the moves of the history. Only moves that clash can break this.
@@ -104,6 +105,7 @@ pub fn Node.record(edit self, item: Item, place: Place) -> List<Action> {
 
   @history.append(move)
   @inventory.add(move)
+  proof appending_spares_other_items(old @history, @history, move)
   _ = disputes.refresh(edit @disputed, @history, [item])  // A node's own move causes no warning.
 
   outcome = @history.outcomes[@history.outcomes.size - 1]
@@ -187,6 +189,8 @@ pub fn Node.receive(edit self, from: NodeId, message: Message) -> List<Action> {
 
   claim reports_changes(result, old @history, @history)
   claim reports_come_last(result)
+  claim warns_of_changes(result, old @history, @history)
+  claim warnings_come_last(result)
 
   // A summary is answered, with just those moves of the history that it doesn't cover.
   claim if message is :summary(summary) and @is_in_step() {
@@ -244,14 +248,34 @@ pub spec fn reports_changes(actions: [Action], before: History, after: History) 
     }
 }
 
-// Only reports of later moves follow a report. So each is made once, and after all the saves, when
-// a crash can no longer take back what it says.
+// Only reports of later moves, and warnings, follow a report. So each is made once, and after all
+// the saves, when a crash can no longer take back what it says.
 pub spec fn reports_come_last(actions: [Action]) -> Bool {
   every j in 0..actions.size {
     every i in 0..j {
       if actions[i] is :report(earlier, _) {
-        actions[j] is :report(later, _) and is_older(earlier.stamp, later.stamp)
+        actions[j] is :warn(_, _)
+          or (actions[j] is :report(later, _) and is_older(earlier.stamp, later.stamp))
       }
+    }
+  }
+}
+
+// Each item that comes into dispute or out of it gets a warning that says which, and no other does.
+pub spec fn warns_of_changes(actions: [Action], before: History, after: History) -> Bool {
+  every item: Item {
+    every is_disputed: Bool {
+      actions.has(:warn(item, is_disputed))
+        == (in_dispute(after, item) == is_disputed and in_dispute(before, item) != is_disputed)
+    }
+  }
+}
+
+// Only warnings about items that are later by name follow a warning.
+pub spec fn warnings_come_last(actions: [Action]) -> Bool {
+  every j in 0..actions.size {
+    every i in 0..j {
+      if actions[i] is :warn(earlier, _) { actions[j] is :warn(later, _) and earlier < later }
     }
   }
 }
@@ -269,6 +293,15 @@ pub spec fn Node.is_news(self, message: Message) -> Bool {
 }
 
 fn Node.learn(edit self, arrivals: [Move]) -> List<Action> {
+  claim every move in old @history.moves { @history.moves.has(move) }
+  claim every move in @history.moves {
+    (old @history.moves).has(move) or (arrivals.has(move) and result.has(:save(move)))
+  }
+
+  claim every arrival in arrivals {
+    any move in @history.moves { move.stamp == arrival.stamp }
+  }
+
   claim if is_consistent(old @history.moves + arrivals) {
     every arrival in arrivals { @history.moves.has(arrival) }
   }
@@ -279,12 +312,14 @@ fn Node.learn(edit self, arrivals: [Move]) -> List<Action> {
 
   claim reports_changes(result, old @history, @history)
   claim reports_come_last(result)
+  claim warns_of_changes(result, old @history, @history)
+  claim warnings_come_last(result)
 
   fresh = arrivals.filter(move => not @history.has(move.stamp))
   first_replayed = fresh.map(move => @history.count_before(move.stamp)).min() else return []
   was_skipped = skipped_from(@history, first_replayed)
   prove if is_consistent(@history.moves + arrivals) { is_consistent(@history.moves + fresh) }
-  @remember(fresh)
+  remember(edit @history, edit @inventory, fresh)
 
   prove every at in 0..@history.moves.size {
     is_rejudged(old @history, @history, at)
@@ -296,31 +331,42 @@ fn Node.learn(edit self, arrivals: [Move]) -> List<Action> {
   news = fresh.map(move => Action.save(move)) + reports(@history, first_replayed, was_skipped)
 
   // A dispute can only begin or end if one of its item's moves is new, or is judged differently.
-  changed = disputes.refresh(edit @disputed, @history, items_in(news))
+  touched = items_in(news)
+  proof news_names_every_change(old @history, @history, news, touched)
+  changed = disputes.refresh(edit @disputed, @history, touched)
   news + changed.map(item => Action.warn(item, is_disputed: @disputed.has(item)))
 }
 
-fn Node.remember(edit self, fresh: [Move]) {
-  claim every move in old @history.moves { @history.moves.has(move) }
-  claim every move in @history.moves { (old @history.moves).has(move) or fresh.has(move) }
-  claim if is_consistent(old @history.moves + fresh) {
-    every move in fresh { @history.moves.has(move) }
+fn remember(edit history: History, edit inventory: Inventory, fresh: [Move]) {
+  claim every move in old history.moves { history.moves.has(move) }
+  claim every move in history.moves { (old history.moves).has(move) or fresh.has(move) }
+  claim every arrival in fresh {
+    any move in history.moves { move.stamp == arrival.stamp }
   }
 
-  claim if (old self).is_in_step() and is_consistent(old @history.moves + fresh) { @is_in_step() }
+  claim if is_consistent(old history.moves + fresh) {
+    every move in fresh { history.moves.has(move) }
+  }
 
-  claim every i in 0..(old @history.moves).size {
-    if every move in fresh { is_older((old @history.moves)[i].stamp, move.stamp) } {
-      is_untouched(old @history, @history, i)
+  claim if (old inventory).holds_just(old history.moves)
+      and is_consistent(old history.moves + fresh) {
+    inventory.holds_just(history.moves)
+  }
+
+  claim every i in 0..(old history.moves).size {
+    if every move in fresh { is_older((old history.moves)[i].stamp, move.stamp) } {
+      is_untouched(old history, history, i)
     }
   }
 
-  proof moves.consistent_parts(@history.moves, fresh)
-  @history.merge(fresh)
-  @inventory.add_all(fresh)
+  proof moves.consistent_parts(history.moves, fresh)
+  history.merge(fresh)
+  inventory.add_all(fresh)
 }
 
 fn items_in(actions: [Action]) -> List<Item> {
+  claim has_items_in(result, actions)
+
   actions.filter_map(action => {
     if action is :save(move) | :report(move, _) { move.item } else { none }
   })

@@ -1,4 +1,5 @@
-// Why `learn` can work out its reports from just the moves that it replayed.
+// Why `learn` can work out its reports from just the moves that it replayed, and its warnings from
+// just the items in its news.
 part of node
 
 spec fn is_untouched(before: History, after: History, at: Int) -> Bool {
@@ -31,4 +32,44 @@ proof fn only_replayed_are_rejudged(
   require every i in 0..first { is_untouched(before, after, i) }
   require are_skipped_in(was_skipped, before, first, before.moves.size)
   claim is_rejudged(before, after, at) == (at >= first and differs(after, at, was_skipped))
+}
+
+spec fn has_items_in(items: [Item], actions: [Action]) -> Bool {
+  every action in actions {
+    if action is :save(move) | :report(move, _) { items.has(move.item) }
+  }
+}
+
+proof fn news_names_every_change(before: History, after: History, news: [Action], items: [Item]) {
+  require every move in before.moves { after.moves.has(move) }
+  require every move in after.moves { before.moves.has(move) or news.has(:save(move)) }
+  require reports_changes(news, before, after), has_items_in(items, news)
+  claim every item: Item {
+    items.has(item) or in_dispute(before, item) == in_dispute(after, item)
+  }
+
+  prove every item: Item {
+    if not items.has(item) { in_dispute(before, item) == in_dispute(after, item) }
+  } by {
+    prove every at in 0..after.moves.size {
+      if after.moves[at].item == item {
+        before.moves.has(after.moves[at]) and not is_rejudged(before, after, at)
+      }
+    }
+
+    disputes.depends_on_own_moves(before, after, item)
+  }
+}
+
+proof fn appending_spares_other_items(before: History, after: History, move: Move) {
+  require after.moves == before.moves + [move], before.outcomes.is_prefix_of(after.outcomes)
+  claim every item: Item {
+    item == move.item or in_dispute(before, item) == in_dispute(after, item)
+  }
+
+  prove every item: Item {
+    if item != move.item { in_dispute(before, item) == in_dispute(after, item) }
+  } by {
+    disputes.depends_on_own_moves(before, after, item)
+  }
 }
