@@ -76,6 +76,11 @@ pub fn Node.record(edit self, item: Item, place: Place) -> List<Action> {
   // What a staff member does now is never overruled by a move that their device already had.
   claim @history.outcomes.last() is :skipped or @history.arrangement.place_of(item) == place
 
+  // Staff who find an object and record where it is are never sent to look for it again.
+  claim if (old self).is_in_step() and @history.outcomes.last() is not :skipped {
+    not in_dispute(@history, item)
+  }
+
   // It's saved, then confirmed, and only then sent. If it were sent first, a crash could make this
   // node forget a stamp that its peers know, and use that stamp again.
   claim @history.moves.last() is some(made)
@@ -105,6 +110,7 @@ pub fn Node.record(edit self, item: Item, place: Place) -> List<Action> {
 
   @history.append(move)
   @inventory.add(move)
+  proof disputes.is_settled_by_last(@history)
   proof appending_spares_other_items(old @history, @history, move)
   _ = disputes.refresh(edit @disputed, @history, [item])  // A node's own move causes no warning.
 

@@ -1,6 +1,8 @@
 // Why an item's dispute depends on its own moves alone, and on which of them are skipped.
 part of disputes
 
+import ../moves
+
 // The move at this position is the item's last that isn't skipped, of those before `end`.
 spec fn is_last_applied(known: History, item: Item, at: Int, end: Int) -> Bool {
   is_applied(known, item, at)
@@ -75,6 +77,25 @@ pub spec fn has_moves_of(holder: History, other: History, item: Item) -> Bool {
     other.moves[i].item != item or any j in 0..holder.moves.size {
       holder.moves[j] == other.moves[i]
         and (holder.outcomes[j] is :skipped) == (other.outcomes[i] is :skipped)
+    }
+  }
+}
+
+// A last move that isn't skipped, and whose device had all the others, is its item's only open
+// move.
+pub proof fn is_settled_by_last(known: History) {
+  claim if known.moves.last() is some(last)
+      and known.outcomes.last() is not :skipped
+      and (every at in 0..known.moves.size - 1 { moves.had(last, known.moves[at]) }) {
+    not in_dispute(known, last.item)
+  }
+
+  last = known.moves.last() else return
+  end = known.moves.size
+  is_where_last_put(known, last.item, end)
+  prove every at in 0..end - 1 {
+    if is_open_move_of(known, last.item, at) {
+      not replaces(known.moves, known.outcomes, end - 1, at)
     }
   }
 }
