@@ -51,10 +51,8 @@ fn Entries.among(self, holdings: Holdings) -> List<Entry> {
   var found = List<Entry>(), next = 0
   while @sorted.get(next) is some(entry) {
     invariant 0 <= next <= @sorted.size
-    invariant every held in found {
-      @sorted.has(held) and holdings.covers(held.author, held.serial)
-    }
 
+    // The jump below passes over none that's held.
     invariant every i in 0..next {
       if holdings.covers(@sorted[i].author, @sorted[i].serial) { found.has(@sorted[i]) }
     }

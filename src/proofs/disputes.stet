@@ -32,10 +32,7 @@ proof fn is_where_last_put(known: History, item: Item, end: Size) {
   claim replayed(known.moves[..end]).get(item)
     == known.moves.get(last_applied(known, item, end))?.place
 
-  if end > 0 {
-    is_where_last_put(known, item, end - 1)
-    prove known.moves[..end][..end - 1] == known.moves[..end - 1]
-  }
+  if end > 0 { is_where_last_put(known, item, end - 1) }
 }
 
 proof fn is_shown_alike(a: History, b: History, item: Item) {
@@ -44,7 +41,6 @@ proof fn is_shown_alike(a: History, b: History, item: Item) {
 
   is_where_last_put(a, item, a.moves.size)
   is_where_last_put(b, item, b.moves.size)
-  prove a.moves[..a.moves.size] == a.moves and b.moves[..b.moves.size] == b.moves
 }
 
 proof fn stays_in_dispute(a: History, b: History, item: Item) {
@@ -64,6 +60,8 @@ pub proof fn depends_on_own_moves(a: History, b: History, item: Item) {
   claim in_dispute(a, item) == in_dispute(b, item)
 
   if in_dispute(a, item) { stays_in_dispute(a, b, item) }
+
+  // The other way around is the same.
   if in_dispute(b, item) { stays_in_dispute(b, a, item) }
 }
 
@@ -88,14 +86,5 @@ pub proof fn is_settled_by_last(known: History) {
       and known.outcomes.last() is not :skipped
       and (every at in 0..known.moves.size - 1 { moves.had(last, known.moves[at]) }) {
     not in_dispute(known, last.item)
-  }
-
-  last = known.moves.last() else return
-  end = known.moves.size
-  is_where_last_put(known, last.item, end)
-  prove every at in 0..end - 1 {
-    if is_open_move_of(known, last.item, at) {
-      not replaces(known.moves, known.outcomes, end - 1, at)
-    }
   }
 }

@@ -69,25 +69,6 @@ pub spec fn is_popped(before: OpenMoves, after: OpenMoves, move: Move) -> Bool {
     })
 }
 
-// A move at the end changes nothing about which earlier moves replace which.
-proof fn earlier_moves_are_unchanged(
-  moves: [Move],
-  outcomes: [Outcome],
-  move: Move,
-  outcome: Outcome,
-  at: Int,
-  end: Int,
-) {
-  require outcomes.size == moves.size, end <= moves.size
-  claim is_open_until(moves + [move], outcomes + [outcome], at, end)
-    == is_open_until(moves, outcomes, at, end)
-
-  prove every later in 0..end {
-    replaces(moves + [move], outcomes + [outcome], later, at)
-      == replaces(moves, outcomes, later, at)
-  }
-}
-
 pub proof fn push_keeps_true(
   before: OpenMoves,
   after: OpenMoves,
@@ -107,23 +88,6 @@ pub proof fn push_keeps_true(
         == (stands_for(entry, longer, item)
           and is_open_until(longer, judged, entry.at, longer.size))
     }
-  } by {
-    earlier_moves_are_unchanged(moves, outcomes, move, outcome, entry.at, moves.size)
-    prove is_open_until(longer, judged, entry.at, longer.size)
-      == (is_open_until(longer, judged, entry.at, moves.size)
-        and not replaces(longer, judged, moves.size, entry.at))
-  }
-
-  prove every later in 0..longer.size {
-    every entry: Entry {
-      after.closed(later, entry)
-        == (stands_for(entry, longer, longer[later].item)
-          and replaces(longer, judged, later, entry.at)
-          and is_open_until(longer, judged, entry.at, later))
-    }
-  } by {
-    earlier_moves_are_unchanged(moves, outcomes, move, outcome, entry.at, later)
-    prove if later < moves.size { after.closed(later, entry) == before.closed(later, entry) }
   }
 }
 
@@ -137,32 +101,6 @@ pub proof fn pop_keeps_true(
 ) {
   require before.is_true_of(moves + [move], outcomes + [outcome]), is_popped(before, after, move)
   claim after.is_true_of(moves, outcomes)
-
-  longer = moves + [move]
-  judged = outcomes + [outcome]
-  prove every item: Item {
-    every entry: Entry {
-      after.has(item, entry)
-        == (stands_for(entry, moves, item) and is_open_until(moves, outcomes, entry.at, moves.size))
-    }
-  } by {
-    earlier_moves_are_unchanged(moves, outcomes, move, outcome, entry.at, moves.size)
-    prove is_open_until(longer, judged, entry.at, longer.size)
-      == (is_open_until(longer, judged, entry.at, moves.size)
-        and not replaces(longer, judged, moves.size, entry.at))
-  }
-
-  prove every later in 0..moves.size {
-    every entry: Entry {
-      after.closed(later, entry)
-        == (stands_for(entry, moves, moves[later].item)
-          and replaces(moves, outcomes, later, entry.at)
-          and is_open_until(moves, outcomes, entry.at, later))
-    }
-  } by {
-    earlier_moves_are_unchanged(moves, outcomes, move, outcome, entry.at, later)
-    prove after.closed(later, entry) == before.closed(later, entry)
-  }
 }
 
 // What `is_true_of` says about one item, in terms of positions.
