@@ -236,6 +236,12 @@ fn Fleet.carry_out(edit self, id: NodeId, take next: Node, actions: [Action], cr
     is_sent_truthfully(packet, before, @devices, old next, actions, done.size)
   }
 
+  // A confirmation follows its save. This step makes the proof quick and steady.
+  prove every move: Move {
+    if done.has(:save(move)) { @devices[id].journal.has(move) }
+  }
+
+  prove every move in confirmations_in(done) { move.stamp.node == id and done.has(:save(move)) }
   @confirmed.append(confirmations_in(done))
   @sent.append(packets)
 }
