@@ -99,6 +99,15 @@ Proved, for one node (src/node.stet and the modules that it imports):
 - No message removes a move, and a message with no new move changes nothing in the node.
 - When a message arrives, a node reports just the moves that it newly skips or no longer skips. It
   reports each once, with its new outcome, oldest first and after all the saves.
+- A new move says exactly which moves its device had, and is later than all of them.
+- A node finds an item in dispute exactly when one of its open moves names a place other than where
+  it's shown. It lists just those items, in order of name, and just their open moves, oldest first.
+- No move is overruled in silence: each is replaced, or names the place where its item is shown, or
+  is in that list.
+- Two nodes that know the same moves list the same disputes, with the same open moves.
+- After a device records a move that isn't skipped, that item isn't in dispute there.
+- When a message arrives, a node warns of just the disputes that it begins or ends. It warns of each
+  once, in order of name and after all the saves and reports. Its own moves cause no warning.
 - Each time that its timer fires, a node asks every one of its peers for what it lacks.
 
 Proved, for any number of nodes together, whatever messages are lost, delayed or repeated, and with
@@ -113,7 +122,8 @@ a crash between any two actions (src/fleet.stet):
 - If two devices' timers each fire once, and just their questions and answers to each other get
   through, each has every move that the other had. That holds whatever went wrong before.
 - Once messages get through, every device has every move that any device saved, and they all show
-  the same arrangement and skip the same moves. That holds whatever went wrong before.
+  the same arrangement and skip the same moves. That holds whatever went wrong before. By the first
+  list, they then have the same disputes too.
 
 Proved, for `run`: a script isn't played unless reading it found no mistake. Finding the mistakes is
 only tested.
@@ -133,4 +143,5 @@ Checked on every run: a restarted device has all the moves that it confirmed, an
 all nodes have the same history and arrangement, with every confirmed move.
 
 Only tested: the simulator, including that it's such a host as the model assumes, and the scripts
-and the printing.
+and the printing. The printing includes the words of `disputes`, the marks in `show`, and which
+lines `where` and `history` pick. Speed is only tested too.
