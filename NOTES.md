@@ -1,7 +1,18 @@
 # Notes
 
 ## Open questions about the spec
-None.
+**What should `copy ann to bob` do with moves that bob has and ann lacks?** The ticket says that
+bob's saved moves "become those that ann has", which would erase them. That breaks rules below that
+the ticket doesn't name, so for now **bob keeps them, and gains all of ann's**. ann is unchanged, so
+the two then list different things until they sync, or until `copy bob to ann`. When ann has all of
+bob's moves, the copy is exact, as the ticket says.
+- Erasing bob's own moves would lose ones that were confirmed, perhaps for good (rule 5), and bob
+  could then use their timestamps again (rule 7).
+- Erasing a third device's move would let a repeated message change bob (rule 6), and could leave
+  bob without a move of a peer that it has been in touch with for 10 seconds (rule 9). A device
+  can't tell whether a repeat is still on its way, so it keeps these even when it's offline.
+
+If the two must always match, a copy could go both ways, or be refused when bob has such moves.
 
 ## Rules that must always hold
 1. Once all messages get through, every device shows the same arrangement.
@@ -29,6 +40,8 @@ None.
     replaces, names a place other than where it's shown. The top level is a place.
 15. `now disputes` and `no longer disputes` name just the items whose state differs before and after
     a whole message. They follow its saves and its other reports, in order of item name.
+16. After `copy ann to bob`, bob has every move that ann had, and still has them after a crash.
+17. A copy makes no new move, and changes no timestamp.
 
 ## Other rules
 - Items have no kinds, so any item may hold any other.
@@ -57,6 +70,9 @@ None.
   has the skips, and `disputes` the disputes.
 - `restart` on a running device crashes it first, and leaves it online or offline as it was.
 - `crash`, `restart` and `settle` each cancel a `crash … after` that hasn't happened yet.
+- A copy isn't an action for `crash … after`, and doesn't cancel one, so no crash cuts it short.
+- A copy prints no report or warning, then or later. Copied moves reach other devices when those
+  next ask.
 - After `settle`, every device stays online, and the network is as bad as it was before.
 - One item moved 50,000 times, by three devices in turn with `wait 1s` after each move, runs in
   under 10 seconds. So does the script from `generate --nodes 5 --moves 10000`.
