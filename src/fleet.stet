@@ -12,7 +12,7 @@ import ./history { History }
 import ./inventory { Summary, covers, is_honest }
 import ./moves { Move, NodeId, is_consistent }
 import ./network { Packet }
-import ./node { Action, Node }
+import ./node { Action, Node, saves_in }
 
 pub data Device { node: Node, journal: List<Move> }
 
@@ -244,12 +244,6 @@ fn Fleet.carry_out(edit self, id: NodeId, take next: Node, actions: [Action], cr
   prove every move in confirmations_in(done) { move.stamp.node == id and done.has(:save(move)) }
   @confirmed.append(confirmations_in(done))
   @sent.append(packets)
-}
-
-fn saves_in(actions: [Action]) -> List<Move> {
-  claim every move: Move { result.has(move) == actions.has(:save(move)) }
-
-  actions.filter_map(action => if action is :save(move) { move } else { none })
 }
 
 fn confirmations_in(actions: [Action]) -> List<Move> {

@@ -218,6 +218,22 @@ pub fn Node.receive(edit self, from: NodeId, message: Message) -> List<Action> {
   }
 }
 
+// Takes every move of another device, by cable, and tells the staff nothing. Returns the moves that
+// are new here, which the host saves before it does anything else.
+//
+// The node keeps any moves that the source lacks. Some may have been confirmed and be nowhere else,
+// and without them it could use their stamps again.
+pub fn Node.copy_from(edit self, source: Node) -> List<Move> {
+  missing = source.inventory.not_covered_by(@inventory.summary())
+  saves_in(@learn(missing))
+}
+
+pub fn saves_in(actions: [Action]) -> List<Move> {
+  claim every move: Move { result.has(move) == actions.has(:save(move)) }
+
+  actions.filter_map(action => if action is :save(move) { move } else { none })
+}
+
 // One message to the asker, or none if there's nothing to send.
 pub spec fn is_answer(actions: [Action], asker: NodeId, summary: Summary, held: [Move]) -> Bool {
   if actions.is_empty() {

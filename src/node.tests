@@ -110,3 +110,39 @@ test "a summary is answered with what its sender lacks, whoever made it" {
   [:send(0, question), _] = cy.on_timer() else panic("cy asks ann first")
   expect ann.receive(2, question) == [:send(to: 2, :moves([made[1]]))]
 }
+
+test "a copy brings each missing move once, whoever made it, and even past a gap" {
+  var ann = fresh_node(0), bob = fresh_node(1), cy = fresh_node(2)
+  theirs = ["tray", "crate", "room", "shelf"].map(container => cy.make("vase", container))
+  own = ann.make("box", "box")
+  _ = ann.receive(2, :moves(theirs[1..]))
+  _ = bob.receive(2, :moves([theirs[2]]))
+
+  expect bob.copy_from(ann) == [own, theirs[1], theirs[3]]
+  expect bob.history == ann.history
+  expect bob.copy_from(ann).is_empty()
+}
+
+test "the move after a copy is the node's own, is later than the copied moves, and had them" {
+  var ann = fresh_node(0), bob = fresh_node(1)
+  theirs = [ann.make("cup", "trolley"), ann.make("vase", "trolley")]
+  journal = bob.copy_from(ann)
+  if each(false, true) { bob = Node.start(1, 3, journal) }
+
+  move = bob.make("vase", "shelf")
+  expect move.stamp == Stamp { counter: 3, node: 1 } and move.serial == 0
+  expect theirs.all(other => move.knew_of(other))
+}
+
+test "a copy keeps the moves that its source lacks, so no stamp is used again" {
+  var ann = fresh_node(0), bob = fresh_node(1), cy = fresh_node(2)
+  own = [bob.make("lamp", "tray"), bob.make("lamp", "crate")]
+  heard = cy.make("urn", "room")
+  _ = bob.receive(2, :moves([heard]))
+  copied = ann.make("vase", "tray")
+
+  expect bob.copy_from(ann) == [copied]
+  expect bob.history.moves == [copied, own[0], heard, own[1]]
+  expect bob.make("lamp", "room").stamp == Stamp { counter: 3, node: 1 }
+  expect bob.receive(2, :moves([heard])).is_empty()
+}
