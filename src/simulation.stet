@@ -78,6 +78,21 @@ pub fn Simulation.restart(edit self, id: NodeId) {
   @devices[id].node = started
 }
 
+pub type CopyOutcome = copied | down(NodeId)
+
+// Copies by cable, so the network plays no part. Its saves aren't actions, and no crash cuts them
+// short.
+pub fn Simulation.copy_device(edit self, from: NodeId, to: NodeId) -> CopyOutcome {
+  require from != to
+
+  @devices.edit_two(from, to, (source, target) => {
+    original = source.node else return :down(from)
+    edit running = target.node else return :down(to)
+    target.journal.append(running.copy_from(original))
+    :copied
+  })
+}
+
 pub fn Simulation.wait(edit self, seconds: Seconds) {
   end = @now + seconds
   loop {

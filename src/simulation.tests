@@ -160,6 +160,33 @@ test "settling waits for every message that's still on its way" {
   expect Watcher.events.count(event => event is :delivered(_)) == 12
 }
 
+test "a copy needs no signal, and neither counts toward a crash nor cancels it" {
+  (source_is_online, target_is_online) = (each(true, false), each(true, false))
+  var simulation = Simulation.new(2, 1)
+  simulation.set_conditions(Conditions { loss: 100, max_delay: 3600 })
+  simulation.record(0, "box", "box")
+  simulation.set_online(0, source_is_online)
+  simulation.set_online(1, target_is_online)
+  for id in 0..2 { simulation.crash_after(id, 0) }
+  heard = Watcher.events.size
+
+  expect simulation.copy_device(0, 1) == :copied
+  expect simulation.history_on(1) == simulation.history_on(0)
+  expect simulation.devices.map(device => device.is_online) == [source_is_online, target_is_online]
+  expect simulation.devices.all(device => device.actions_before_crash == 0)
+  expect simulation.now == 0 and Watcher.events.size == heard
+  expect simulation.network.take_due(Int.max_value()) is none
+}
+
+test "a copy changes nothing if a device is down, and names the source if both are" {
+  down: List<NodeId> = each([0], [1], [0, 1])
+  var simulation = Simulation.new(2, 1)
+  simulation.record(0, "vase", "tray")
+  for id in down { simulation.crash(id) }
+  expect simulation.copy_device(0, 1) == :down(down[0])
+  expect simulation.devices[1].journal.is_empty()
+}
+
 type Who = Int where 0 <= it < 3
 type Thing = vase | tray | crate | room
 
@@ -171,6 +198,7 @@ type Step =
   | crash(Who)
   | crash_after(Who, Who)
   | restart(Who)
+  | cable(from: Who, to: Who)
   | weather(loss: network.Percent, repeat: network.Percent, max_delay: u8)
 
 // A step counts its device from `first`, so that it can reach any device of a larger fleet.
@@ -184,6 +212,8 @@ fn Simulation.take_step(edit self, step: Step, first: Size = 0) {
     :crash(who) => @crash(ids[who])
     :crash_after(who, count) => @crash_after(ids[who], count)
     :restart(who) => @restart(ids[who])
+    // A script that copies a device to itself is refused.
+    :cable(from, to) => if ids[from] != ids[to] { _ = @copy_device(ids[from], ids[to]) }
     :weather(loss, repeat, max_delay) => @set_conditions(Conditions { loss, repeat, max_delay })
   }
 }
@@ -220,6 +250,33 @@ test "whatever fails, no node shows a loop or loses a confirmed move, and all ag
     expect simulation.history_on(id) == simulation.history_on(0)
     expect Watcher.confirmed.all(move => simulation.history_on(id).moves.has(move))
   }
+}
+
+test "whatever came before, a copy adds just the source's moves, and they outlast a crash" (
+  steps: List<Step>,
+  seed: Int,
+) {
+  var simulation = Simulation.new(3, seed)
+  simulation.set_conditions(Conditions { loss: 30, repeat: 30, max_delay: 60 })
+  for step in steps { simulation.take_step(step) }
+  for id in 0..3 {
+    if simulation.devices[id].node is none { simulation.restart(id) }
+  }
+
+  before = List.filled_by(3, id => simulation.history_on(id))
+  expected = (
+    before[0].moves + before[1].moves.filter(move => not before[0].moves.has(move))
+  ).sorted_by(move => (move.stamp.counter, move.stamp.node))
+  expect simulation.copy_device(0, 1) == :copied
+  expect simulation.history_on(1).moves == expected
+  for id in [0, 2] { expect simulation.history_on(id) == before[id] }
+
+  simulation.restart(1)
+  expect simulation.history_on(1).moves == expected
+
+  // Now one has all of the other's moves, so a copy back is exact.
+  expect simulation.copy_device(1, 0) == :copied
+  expect simulation.history_on(0) == simulation.history_on(1)
 }
 
 type FleetSize = Int where 2 <= it <= 12
@@ -321,6 +378,11 @@ test "staff who follow the reports know just which moves their device skips" (
       }
     }
 
+    // A copy makes no reports, so they read the history then too.
+    if step is :cable(_, to) and simulation.history_of(to) is some(known) {
+      told[to] = skipped_stamps(known)
+    }
+
     heard = Watcher.events.size
     for id, device in simulation.devices {
       if device.node is some(running) { expect told[id] == skipped_stamps(running.history) }
@@ -361,6 +423,11 @@ test "staff who follow the warnings know just which items their device disputes"
         :restarted(id, _) => told[id] = Set.of(disputed_items(simulation.history_on(id)))
         else => {}
       }
+    }
+
+    // A copy makes no warnings, so they ask for the disputes.
+    if step is :cable(_, to) and simulation.history_of(to) is some(known) {
+      told[to] = Set.of(disputed_items(known))
     }
 
     heard = Watcher.events.size
