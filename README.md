@@ -52,6 +52,7 @@ U+FEFF at the very start of a script is passed over.
 | `offline ann`, `online ann` | Cuts a device off, or connects it again. |
 | `crash ann`, `restart ann` | Cuts a device's power, or starts it from the moves that it has saved. |
 | `crash ann after 2` | Crashes it as it begins its third action from now. Each save, confirmation, report, warning and message sent is an action. |
+| `copy ann to bob` | Gives bob every move that ann has, by cable. See below. |
 | `wait 5m` | Lets time pass. Messages only travel during `wait` and `settle`. |
 | `settle` | Brings every device back, lets all messages get through, and checks that the nodes agree. |
 | `show ann` | Prints ann's arrangement, with `(disputed)` after each item in dispute. |
@@ -85,6 +86,21 @@ To settle it, find the object and record an ordinary `move`, even to where it's 
 
 A device prints `now disputes` when a message puts an item in dispute, and `no longer disputes` when
 a message ends that. Its own moves and its restarts print no such warning.
+
+## Copying by cable
+
+At a handover where there's no signal, `copy ann to bob` saves on bob every move that ann has,
+whoever recorded it. It prints what bob now has, and no report or warning:
+
+    0:00:00 bob copies ann: 4 moves, 1 skipped, 1 dispute
+
+bob keeps its name, and its next move is later than the copied ones and counts as having had them.
+A copy works online or offline, takes no time, sends no message and doesn't change ann. If either
+device is down, it only says so, as in `ann is down`. Copying a device to itself is a mistake.
+
+**A copy erases nothing.** If ann has all of bob's moves, the two then list the same. If bob has
+moves that ann lacks, it keeps them, and `copy bob to ann` then makes the two match. NOTES.md says
+why.
 
 ## What's proved, and what isn't
 

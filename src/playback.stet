@@ -31,6 +31,7 @@ fn obey(edit world: Simulation, command: Command, names: [Text]) {
     :crash(id) => world.crash(id)
     :crash_after(id, action_count) => world.crash_after(id, action_count)
     :restart(id) => world.restart(id)
+    :copy_device(from, to) => copy_device(edit world, from, to, names)
     :wait(seconds) => world.wait(seconds)
     :settle => {
       world.settle()
@@ -49,11 +50,18 @@ fn obey(edit world: Simulation, command: Command, names: [Text]) {
   }
 }
 
+fn copy_device(edit world: Simulation, from: NodeId, to: NodeId, names: [Text]) {
+  if world.copy_device(from, to) is :down(id) { return print_down(world.now, names[id]) }
+  print_listing(world, to, names[to], known => report.copy_listing(known, names[from]))
+}
+
 fn print_listing(world: Simulation, id: NodeId, name: Str, listing_of: fn(History) -> Listing) {
-  known = world.history_of(id) else return print_at(world.now, "{name} is down")
+  known = world.history_of(id) else return print_down(world.now, name)
   listing = listing_of(known)
   print_at(world.now, "{name} {listing.heading}")
   for line in listing.lines { Console.print("  {line}") }
 }
+
+fn print_down(now: Int, name: Str) { print_at(now, "{name} is down") }
 
 fn print_at(now: Int, line: Str) { Console.print("{report.time(now)} {line}") }

@@ -99,8 +99,16 @@ pub fn dispute_listing(known: History, names: [Text]) -> Listing {
     }
   }
 
-  Listing { heading: "has {items.size.with_noun("dispute", "disputes")}", lines }
+  Listing { heading: "has {dispute_total(items)}", lines }
 }
+
+// Says what a device has, now that it has copied the source.
+pub fn copy_listing(known: History, source: Str) -> Listing {
+  heading = "copies {source}: {totals(known)}, {dispute_total(disputed_items(known))}"
+  Listing { heading, lines: [] }
+}
+
+fn dispute_total(items: [Item]) -> Text { items.size.with_noun("dispute", "disputes") }
 
 // Lists every item that a move names, indented below its container, and in order of name.
 fn tree_lines(known: History) -> List<Text> {

@@ -11,6 +11,7 @@ pub type Command =
   | crash(NodeId)
   | crash_after(NodeId, action_count: Size)
   | restart(NodeId)
+  | copy_device(from: NodeId, to: NodeId)
   | wait(Seconds)
   | settle
   | show(NodeId)
@@ -33,6 +34,7 @@ table Verb | usage: Str {
   online   | "online NODE"
   crash    | "crash NODE [after COUNT]"
   restart  | "restart NODE"
+  copy     | "copy NODE to NODE"
   wait     | "wait TIME"
   settle   | "settle"
   show     | "show NODE"
@@ -135,6 +137,7 @@ fn parse_command(words: [Str], ids: Map<Text, NodeId>) -> Command {
     ["crash", name] => :crash(find_node(name, ids))
     ["crash", name, "after", count] => :crash_after(find_node(name, ids), parse_count(count))
     ["restart", name] => :restart(find_node(name, ids))
+    ["copy", source, "to", target] => parse_copy(source, target, ids)
     ["wait", time] => :wait(parse_time(time))
     ["settle"] => :settle
     ["show", name] => :show(find_node(name, ids))
@@ -153,6 +156,15 @@ fn misused(verb: Verb) -> Problem { Problem { message: "expected: {verb.usage}" 
 
 fn find_node(name: Str, ids: Map<Text, NodeId>) -> NodeId {
   ids.get(name) else fail Problem { message: "there's no node named {name}" }
+}
+
+fn parse_copy(source: Str, target: Str, ids: Map<Text, NodeId>) -> Command {
+  (from, to) = (find_node(source, ids), find_node(target, ids))
+  if from == to {
+    fail Problem { message: "{source} can't be copied to itself" }
+  }
+
+  :copy_device(from, to)
 }
 
 fn parse_conditions(words: [Str]) -> Conditions {

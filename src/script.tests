@@ -12,6 +12,7 @@ test "every command is read, and comments and blank lines are passed over" {
     crash ann
     crash bob after 2
     restart ann
+    copy bob to ann
     wait 2h
     settle
     show ann
@@ -32,6 +33,7 @@ test "every command is read, and comments and blank lines are passed over" {
       :crash(0),
       :crash_after(1, 2),
       :restart(0),
+      :copy_device(from: 1, to: 0),
       :wait(7200),
       :settle,
       :show(0),
@@ -188,6 +190,16 @@ test "a question with a word too few or too many is refused" {
     == "2: expected: where NODE ITEM"
   expect mistake_in("nodes a\nhistory{each("", " a vase tray")}")
     == "2: expected: history NODE [ITEM]"
+}
+
+test "a copy names two different nodes, and has no word too few or too many" {
+  expect mistake_in("nodes a b\ncopy a to a") == "2: a can't be copied to itself"
+  expect mistake_in("nodes a b\ncopy {each("a to c", "c to a", "c to c")}")
+    == "2: there's no node named c"
+  expect mistake_in(
+    "nodes a b\ncopy {each("", "a", "a b", "a to", "to b", "a into b", "a to b a")}"
+  ) == "2: expected: copy NODE to NODE"
+  expect parse("nodes to copy\ncopy copy to to").commands == [:copy_device(from: 1, to: 0)]
 }
 
 test "a number that's out of range is refused" {
