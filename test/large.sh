@@ -76,3 +76,26 @@ test "$(grep -c '^    [0-9]*@' out)" = 16668
 "$PROGRAM" generate --nodes 5 --moves 10000 > script
 play_quickly "10,000 generated moves"
 grep -q 'settled: all nodes agree' out
+
+# With no signal, a handheld takes over 50,000 objects by cable and shelves them, with no dispute.
+awk 'BEGIN {
+  print "nodes a b\noffline a\noffline b"
+  for (i = 0; i < 50000; i++) printf "move a object%d into trolley\n", i
+  print "copy a to b"
+  for (i = 0; i < 50000; i++) printf "move b object%d into shelf\n", i
+  print "restart b\ncopy b to a\nshow a"
+}' > script
+play_quickly "a handover of 50,000 objects"
+grep -q 'a copies b: 100,000 moves, 0 skipped, 0 disputes' out
+test "$(tail -n 1 out)" = '  trolley'
+
+# Three devices hand one item on by cable 20,000 times, so a copy mustn't replay every move.
+awk 'BEGIN {
+  print "nodes a b c\noffline a\noffline b\noffline c"
+  for (i = 0; i < 20000; i++) {
+    printf "move %c vase into tray%d\n", 97 + i % 3, i % 7
+    printf "copy %c to %c\n", 97 + i % 3, 97 + (i + 1) % 3
+  }
+}' > script
+play_quickly "20,000 copies"
+grep -q 'c copies b: 20,000 moves, 0 skipped, 0 disputes' out
