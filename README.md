@@ -137,6 +137,11 @@ a crash between any two actions (src/fleet.stet):
   however late, is answered with every move that the receiver has and the sender still lacks.
 - If two devices' timers each fire once, and just their questions and answers to each other get
   through, each has every move that the other had. That holds whatever went wrong before.
+- After `copy ann to bob`, bob has every move that ann had and every one that it had itself, and
+  keeps them through any later crash. It has no other, so no move is made and no timestamp changed.
+  No other device changes, and no message is sent.
+- If ann had all of bob's moves, the two then have the same moves, show the same arrangement and
+  skip the same moves.
 - Once messages get through, every device has every move that any device saved, and they all show
   the same arrangement and skip the same moves. That holds whatever went wrong before. By the first
   list, they then have the same disputes too.
@@ -147,7 +152,8 @@ only tested.
 Where the proofs stop:
 - The second list is proved of a model, which runs the real nodes but stands in for their hosts and
   the network. It assumes that a host does a node's actions in order, that a disk saves each move
-  whole or not at all and never loses one, and that no message is altered or forged.
+  whole or not at all and never loses one, and that no message is altered or forged. It also
+  assumes that a copy by cable is never cut short.
 - The model has no clock, and its two devices take turns with nothing else happening meanwhile. That
   any 10 seconds of good signal are enough, whatever the other devices do, is only tested.
 - "Once messages get through" means that each device in turn asks each of its peers and gets the
@@ -160,4 +166,5 @@ all nodes have the same history and arrangement, with every confirmed move.
 
 Only tested: the simulator, including that it's such a host as the model assumes, and the scripts
 and the printing. The printing includes the words of `disputes`, the marks in `show`, and which
-lines `where` and `history` pick. Speed is only tested too.
+lines `where` and `history` pick. For `copy`, the line that it prints is only tested, and so is how
+it goes with devices that are down, offline or about to crash. Speed is only tested too.

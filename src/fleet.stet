@@ -132,6 +132,41 @@ pub fn Fleet.restart(edit self, id: NodeId) {
   @carry_out(id, @devices[id].node, [], crash: 0)
 }
 
+// Copies by cable. No crash cuts it short, and no method takes a move out of a journal afterward.
+pub fn Fleet.copy_device(edit self, from: NodeId, to: NodeId) {
+  proved require from < @devices.size and to < @devices.size
+
+  // Rule 16: the copy has saved every move that its source had.
+  claim has_all_of(@devices[to], (old @devices)[from])
+
+  // Rule 17: each of its moves, stamp and all, is one that it or its source had before.
+  claim every move in @devices[to].journal {
+    (old @devices)[to].journal.has(move) or (old @devices)[from].journal.has(move)
+  }
+
+  // Nothing else changes, and no message is sent.
+  claim every other in 0..@devices.size {
+    other == to or identical(@devices[other], (old @devices)[other])
+  }
+
+  claim @sent == old @sent and @confirmed == old @confirmed
+
+  // The copy is exact, unless that would erase a move.
+  claim if has_all_of((old @devices)[from], (old @devices)[to]) {
+    show_the_same(@devices[to].node.history, @devices[from].node.history)
+  }
+
+  var next = @devices[to].node
+  proof authors_rule_out_clashes(self, next.history.moves + @devices[from].node.history.moves)
+  copied = next.copy_from(@devices[from].node)
+  @carry_out(to, next, copied.map(move => Action.save(move)), crash: none)
+  prove if has_all_of(@devices[from], @devices[to]) {
+    show_the_same(@devices[to].node.history, @devices[from].node.history)
+  } by {
+    history.same_moves_same_arrangement(@devices[to].node.history, @devices[from].node.history)
+  }
+}
+
 // Gets a question through, and then its answer.
 fn Fleet.exchange(edit self, at: Size) {
   proved require at < @sent.size and @sent[at].message is :summary(_)

@@ -56,3 +56,12 @@ test "two devices that meet swap their moves, and hear from no other" {
   for id in [0, 2] { expect fleet.items_on(id) == ["vase", "mask"] }
   expect fleet.items_on(1) == ["lamp"] and fleet.items_on(3) == ["urn"]
 }
+
+test "a copy adds its source's moves to the device's own, and they outlast a restart" {
+  var fleet = Fleet.new(3)
+  for id, item in ["vase", "lamp", "mask"] { fleet.record(id, item, "tray", crash: 2) }
+  fleet.copy_device(0, 1)
+  fleet.restart(1)
+  expect fleet.items_on(0) == ["vase"] and fleet.items_on(1) == ["vase", "lamp"]
+  expect fleet.items_on(2) == ["mask"] and fleet.sent.is_empty()
+}

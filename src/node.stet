@@ -224,8 +224,36 @@ pub fn Node.receive(edit self, from: NodeId, message: Message) -> List<Action> {
 // The node keeps any moves that the source lacks. Some may have been confirmed and be nowhere else,
 // and without them it could use their stamps again.
 pub fn Node.copy_from(edit self, source: Node) -> List<Move> {
+  // No move is lost, and each new one is to be saved.
+  claim every move in old @history.moves { @history.moves.has(move) }
+  claim every move in @history.moves { (old @history.moves).has(move) or result.has(move) }
+
+  // Just the source's moves are added, each of them whole, with its stamp.
+  claim if source.is_in_step() {
+    every move in result { source.history.moves.has(move) }
+  }
+
+  claim if (old self).is_in_step()
+      and source.is_in_step()
+      and is_consistent(old @history.moves + source.history.moves) {
+    @is_in_step() and every move in source.history.moves { @history.moves.has(move) }
+  }
+
   missing = source.inventory.not_covered_by(@inventory.summary())
-  saves_in(@learn(missing))
+  prove if source.is_in_step() {
+    every move in missing { source.history.moves.has(move) }
+  }
+
+  prove if @is_in_step()
+      and source.is_in_step()
+      and is_consistent(@history.moves + source.history.moves) {
+    is_consistent(@history.moves + missing)
+      and every move in source.history.moves { missing.has(move) or @history.moves.has(move) }
+  } by {
+    moves.consistent_parts(@history.moves, source.history.moves)
+  }
+
+  saves_in(@receive(source.id, :moves(missing)))
 }
 
 pub fn saves_in(actions: [Action]) -> List<Move> {
