@@ -22,7 +22,7 @@ In the first example, two people put a tray and a crate inside each other. It en
     3:00:03 settled: all nodes agree on 4 moves, 1 skipped
     3:00:03 bob has 4 moves, 1 skipped
       room
-        crate
+        crate (disputed)
           tray
             vase
 
@@ -104,14 +104,14 @@ why.
 
 ## What's proved, and what isn't
 
-Proved, for one node (src/node.stet and the modules that it imports):
+Proved, for one device's rules, which are called a *node* (src/node.stet and what it imports):
 - Timestamps are ordered by counter and then by node, so two different ones never tie.
 - A node's arrangement is what its moves give in that order. A move is skipped exactly when it
   would put a container inside itself, given the older moves that the node knows now.
 - Two nodes that know the same moves have the same arrangement, and skip the same moves.
 - Each item has one place, which leads out to the top level, so no container is inside itself.
-- A new move takes effect at once unless it's skipped. The node asks for it to be saved before it's
-  confirmed and sent to every peer, and for each move that it learns to be saved too.
+- A new move takes effect at once unless it's skipped. It's saved, then confirmed, and then sent to
+  every peer. Each move that the node learns from a peer is saved too.
 - No message removes a move, and a message with no new move changes nothing in the node.
 - When a message arrives, a node reports just the moves that it newly skips or no longer skips. It
   reports each once, with its new outcome, oldest first and after all the saves.
@@ -128,20 +128,20 @@ Proved, for one node (src/node.stet and the modules that it imports):
 
 Proved, for any number of nodes together, whatever messages are lost, delayed or repeated, and with
 a crash between any two actions (src/fleet.stet):
-- A timestamp names one move for good, in every history, journal, message and confirmation.
+- A timestamp names one move for good, wherever it's held, saved, sent or confirmed.
 - A move is confirmed unless its device crashes first. It then stays in that device's history, with
   its item and its place, through any later crash.
-- After every event and every restart, a device's history has just the moves in its journal.
-- A node's summary covers each device's moves just as far as the first one that the node lacks.
-- Unless its receiver crashes while handling it, a message of moves is kept whole, and a summary,
-  however late, is answered with every move that the receiver has and the sender still lacks.
+- After every event and every restart, a device's history has just the moves that it has saved.
+- When a device asks a peer for what it lacks, it never says that it has a move that it doesn't.
+- Unless a device crashes while handling a message, it keeps every move in the message, and answers
+  a question, however late, with every move that it has and the asker still lacks.
 - If two devices' timers each fire once, and just their questions and answers to each other get
   through, each has every move that the other had. That holds whatever went wrong before.
 - After `copy ann to bob`, bob has every move that ann had and every one that it had itself, and
   keeps them through any later crash. It has no other, so no move is made and no timestamp changed.
   No other device changes, and no message is sent.
-- If ann had all of bob's moves, the two then have the same moves, show the same arrangement and
-  skip the same moves.
+- If ann had all of bob's moves before that copy, the two then have the same moves, show the same
+  arrangement and skip the same moves.
 - Once messages get through, every device has every move that any device saved, and they all show
   the same arrangement and skip the same moves. That holds whatever went wrong before. By the first
   list, they then have the same disputes too.
@@ -150,10 +150,15 @@ Proved, for `run`: a script isn't played unless reading it found no mistake. Fin
 only tested.
 
 Where the proofs stop:
-- The second list is proved of a model, which runs the real nodes but stands in for their hosts and
-  the network. It assumes that a host does a node's actions in order, that a disk saves each move
-  whole or not at all and never loses one, and that no message is altered or forged. It also
-  assumes that a copy by cable is never cut short.
+- The first list is about what a node asks its device to do, and a crash can stop that partway. A
+  report or a warning that's cut off is never repeated, and a restart or a copy makes none.
+  `history` and `disputes` still list every skip and dispute.
+- The second list is proved of a model, which runs the real nodes but stands in for their devices
+  and the network. It assumes that a device does what its node asks, in order, that a disk saves
+  each move whole or not at all and never loses one, and that no message is altered or forged. It
+  also assumes that a copy by cable is never cut short.
+- That devices stop sending moves once they all have every move is only tested. While bob lacks
+  one of ann's moves, its peers keep sending it ann's later ones, even those that it has.
 - The model has no clock, and its two devices take turns with nothing else happening meanwhile. That
   any 10 seconds of good signal are enough, whatever the other devices do, is only tested.
 - "Once messages get through" means that each device in turn asks each of its peers and gets the
@@ -164,7 +169,11 @@ Where the proofs stop:
 Checked on every run: a restarted device has all the moves that it confirmed, and after `settle`
 all nodes have the same history and arrangement, with every confirmed move.
 
-Only tested: the simulator, including that it's such a host as the model assumes, and the scripts
-and the printing. The printing includes the words of `disputes`, the marks in `show`, and which
-lines `where` and `history` pick. For `copy`, the line that it prints is only tested, and so is how
-it goes with devices that are down, offline or about to crash. Speed is only tested too.
+Only tested:
+- The simulator that `run` uses, which is separate from the model. That includes whether it really
+  saves each recorded, received or copied move, and does what a node asks in order.
+- Reading scripts.
+- All printing, including the words of `disputes`, the marks in `show`, the line for a copy, and
+  which lines `where` and `history` pick.
+- What a copy does when a device is down, offline or about to crash.
+- Speed.
