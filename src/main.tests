@@ -892,6 +892,63 @@ test "a comment may have a # or a no-break space in it, and a name an accent" wi
   })
 }
 
+test "an accent makes one name, however it's written" with scenarios {
+  input = """
+    nodes ann zoe\u{308}
+    move ann caf\u{e9} into tray
+    move zo\u{eb} cafe\u{301} into shelf # soft\u{ad}hyphen
+    move ann caff into shelf
+    move ann Caf\u{e9} into shelf
+    settle
+    show ann
+    disputes zoe\u{308}
+    where ann cafe\u{301}
+    history ann cafe\u{301}
+    """
+  with_tool(() => {
+    expect run_command("run", input: input) == printed("""
+      0:00:00 ann confirms 1@ann caf\u{e9} into tray
+      0:00:00 zo\u{eb} confirms 1@zo\u{eb} caf\u{e9} into shelf
+      0:00:00 ann confirms 2@ann caff into shelf
+      0:00:00 ann confirms 3@ann Caf\u{e9} into shelf
+      0:00:00 zo\u{eb} now disputes caf\u{e9}
+      0:00:00 ann now disputes caf\u{e9}
+      0:00:00 settled: all nodes agree on 4 moves, 0 skipped
+      0:00:00 ann has 4 moves, 0 skipped
+        shelf
+          Caf\u{e9}
+          caff
+          caf\u{e9} (disputed)
+        tray
+      0:00:00 zo\u{eb} has 1 dispute
+        caf\u{e9}, shown in shelf
+          1@ann caf\u{e9} into tray
+          1@zo\u{eb} caf\u{e9} into shelf
+      0:00:00 ann finds caf\u{e9}
+        shelf
+          caf\u{e9} (disputed)
+      0:00:00 ann has 2 moves of caf\u{e9}, 0 skipped
+        1@ann caf\u{e9} into tray
+        1@zo\u{eb} caf\u{e9} into shelf
+      """)
+  })
+}
+
+test "two devices can't share a name by writing its accent differently" with scenarios {
+  with_tool(() => {
+    expect run_command("run", input: "nodes zo\u{eb} zoe\u{308}\nmove zo\u{eb} vase into tray\n")
+      == refused("line 1: two nodes are named zo\u{eb}")
+  })
+}
+
+test "a name with a soft hyphen is refused, and nothing is recorded" with scenarios {
+  twins = "nodes ann\nmove ann vase into tray\nmove ann va\u{ad}se into shelf\n"
+  with_tool(() => {
+    expect run_command("run", input: twins)
+      == refused("line 3: U+00AD looks like a space or like nothing: remove it, or type a space")
+  })
+}
+
 test "a generated script settles, and the same seed repeats a run" with scenarios {
   with_tool(() => {
     input = run_command("generate --seed {each(1..4)} --nodes 4 --moves 60").stdout
