@@ -1,3 +1,6 @@
+import sim
+import unicode
+
 test "every command is read, and comments and blank lines are passed over" {
   text = """
     # Two devices.
@@ -156,13 +159,92 @@ test "only one byte order mark is passed over, and only at the very start" {
   expect mistake_in("{each("\u{feff}", " ", "nodes ")}\u{feff}nodes ann").starts_with("1: U+FEFF ")
 }
 
-test "any other character that can be printed is kept in a name" {
+// Default_Ignorable_Code_Point, from Unicode's DerivedCoreProperties.txt.
+fn is_ignorable(c: Char) -> Bool {
+  Int(c) is 0xad | 0x34f | 0x61c | 0x115f..=0x1160 | 0x17b4..=0x17b5 | 0x180b..=0x180f
+    | 0x200b..=0x200f | 0x202a..=0x202e | 0x2060..=0x206f | 0x3164 | 0xfe00..=0xfe0f | 0xfeff
+    | 0xffa0 | 0xfff0..=0xfff8 | 0x1bca0..=0x1bca3 | 0x1d173..=0x1d17a | 0xe0000..=0xe0fff
+}
+
+test "every default ignorable character is refused outside a comment, and passed over in one" {
+  for number in 0..=0x10ffff {
+    c = Char.of(u32(number)) else continue
+    if not is_ignorable(c) { continue }
+
+    // The marks that change the direction of text count as control characters.
+    message = if number is 0x61c | 0x200e..=0x200f | 0x202a..=0x202e | 0x2066..=0x2069 {
+      "a word has a control character in it"
+    } else {
+      "U+{number.hex(4).upper_ascii()} looks like a space or like nothing"
+    }
+
+    expect mistake_in("nodes ann{c}").starts_with("1: {message}")
+    expect mistake_in("nodes ann\nmove ann va{c}se out").starts_with("2: {message}")
+    expect mistake_in("nodes ann\n{c}").starts_with("2: {message}")
+    expect parse("#{c}\nnodes ann # {c}").names == ["ann"]
+  }
+}
+
+test "any other character that can be printed is kept in a name, in its composed form" {
   blanks = blank_codes.words().map(code => char_of(code))
   for number in 0x21..=0xffff {
     c = Char.of(u32(number)) else continue
-    if blanks.has(c) or c.is_unsafe_to_print() { continue }
-    expect parse("nodes cup{c}").names == ["cup{c}"]
+    if blanks.has(c) or is_ignorable(c) or c.is_unsafe_to_print() { continue }
+    expect parse("nodes cup{c}").names == [unicode.nfc("cup{c}")]
   }
+}
+
+// Three ways to write each letter. The last three letters only look like others, and have one way.
+table Letter     | composed: Str     | decomposed: Str            | other: Str {
+  e_acute        | "\u{e9}"          | "e\u{301}"                 | "e\u{341}"
+  a_ring         | "\u{c5}"          | "A\u{30a}"                 | "\u{212b}"
+  two_accents    | "\u{1ec7}"        | "e\u{323}\u{302}"          | "e\u{302}\u{323}"
+  never_one_char | "q\u{323}\u{307}" | "q\u{323}\u{307}"          | "q\u{307}\u{323}"
+  hangul         | "\u{d55c}"        | "\u{1112}\u{1161}\u{11ab}" | "\u{d558}\u{11ab}"
+  capital_k      | "K"               | "K"                        | "\u{212a}"
+  small_k        | "k"               | "k"                        | "k"
+  wide_k         | "\u{ff4b}"        | "\u{ff4b}"                 | "\u{ff4b}"
+  fi_ligature    | "\u{fb01}"        | "\u{fb01}"                 | "\u{fb01}"
+}
+
+// Each % stands for a name's letters.
+table lines_with_names(verb: Verb) -> Str {
+  :nodes                       => "nodes %1 %2"
+  :move                        => "move %1 %3 into %4\nmove %2 %3 out"
+  :offline                     => "offline %1"
+  :online                      => "online %1"
+  :crash                       => "crash %1\ncrash %2 after 1"
+  :restart                     => "restart %1"
+  :copy                        => "copy %1 to %2"
+  :show                        => "show %1"
+  :history                     => "history %1\nhistory %2 %3"
+  :disputes                    => "disputes %1"
+  :where                       => "where %1 %3"
+  :network or :wait or :settle => ""
+}
+
+test "however a name is written each time, every command reads it in its composed form" (
+  letters: List<Letter>,
+) {
+  template = Verb.all.map(verb => lines_with_names(verb)).join("\n")
+  var mixed = ""
+  for c in template.chars {
+    if c == '%' { mixed.add(any_spelling(letters)) } else { mixed.push_char(c) }
+  }
+
+  name = letters.map(letter => letter.composed).join("")
+  parsed = parse(mixed)
+  expect parsed == parse(template.replace("%", name))
+  expect parsed.names == ["{name}1", "{name}2"]
+  expect parsed.commands[0] == :move(0, "{name}3", "{name}4")
+
+  (one, another) = (any_spelling(letters), any_spelling(letters))
+  expect mistake_in("nodes {one}1 {another}1") == "1: two nodes are named {name}1"
+  expect mistake_in("nodes {one}1\nshow {another}2") == "2: there's no node named {name}2"
+}
+
+fn any_spelling(letters: [Letter]) -> Text {
+  letters.map(letter => [letter.composed, letter.decomposed, letter.other][Sim.below(3)]).join("")
 }
 
 fn mistake_in(text: Str) -> Text {
