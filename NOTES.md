@@ -42,6 +42,7 @@ If the two must always match, a copy could go both ways, or be refused when bob 
     a whole message. They follow its saves and its other reports, in order of item name.
 16. After `copy ann to bob`, bob has every move that ann had, and still has them after a crash.
 17. A copy makes no new move, and changes no timestamp.
+18. Names with the same composed form (NFC) are one name, in every command.
 
 ## Other rules
 - Items have no kinds, so any item may hold any other.
@@ -55,8 +56,9 @@ If the two must always match, a copy could go both ways, or be refused when bob 
 - A move that was replaced is open again if every move that replaced it comes to be skipped.
 - Only the item in dispute is marked `(disputed)`, and not what it holds or what holds it.
 - `history NODE ITEM` leaves out the moves of other items into that item.
-- Names are compared exactly, so `Vase` and `vase` are two items. One with a control character in
-  it is a mistake.
+- Names are ordered by the code points of their composed form, so `caff` comes before `café`.
+- A name with a control character in it is a mistake. A mark that changes the direction of text gets
+  that message too, and not the one for other default ignorable characters.
 - A line ends with LF or CR LF. Any other line break within a line is a mistake, even in a comment.
 - A script is read in full first, and only its first mistake is named.
 - A time in a script is at most 4,294,967,295 seconds, which is about 136 years.

@@ -39,9 +39,14 @@ A line whose first word begins with `#` is a comment. After a command, only a `#
 itself starts a comment, and any other word before that which begins with `#` is a mistake. So
 `tray#4` is a name, `tray #4` is refused, and `tray # 4` means `tray`.
 
+Every name, of an item or a device, is compared, ordered and printed in Unicode's composed form, NFC.
+So `café` is one name, whether its `é` is one character or two. **Other look-alikes stay different.**
+`Vase` and `vase` are two items, and moving them to two places starts no dispute.
+
 Pasted text can hold characters that look like a space or like nothing. Outside a comment, each of
-these is a mistake: U+00A0, U+1680, U+2000 to U+200B, U+202F, U+205F, U+2060, U+3000 and U+FEFF. One
-U+FEFF at the very start of a script is passed over.
+these is a mistake: U+00A0, U+1680, U+2000 to U+200A, U+202F, U+205F, U+3000, and any character that
+Unicode calls default ignorable, such as U+00AD, U+200B to U+200D, U+FE0F and U+FEFF. One U+FEFF at
+the very start of a script is passed over.
 
 | Command | What it does |
 |-|-|

@@ -1,4 +1,5 @@
 // Reads the script that drives a simulation. README.md lists its commands.
+import unicode
 import ./arrangement { Item, Place }
 import ./moves { NodeId }
 import ./network { Conditions, Percent, Seconds }
@@ -77,13 +78,13 @@ fn has_odd_break(line: Str) -> Bool {
 }
 
 // After a command, only a # by itself starts a comment, so that neither tray#4 nor tray #4 is cut
-// short.
-fn words_of(line: Str) -> List<Str> {
-  var words = List<Str>()
+// short. Each word is put in Unicode's composed form, so that a name has one spelling from here on.
+fn words_of(line: Str) -> List<Text> {
+  var words = List<Text>()
   for word in line.words() {
     if word == "#" or (words.is_empty() and word.starts_with("#")) { break }
     check_word(word)
-    words.push(word)
+    words.push(unicode.nfc(word))
   }
 
   words
@@ -91,8 +92,8 @@ fn words_of(line: Str) -> List<Str> {
 
 fn check_word(word: Str) {
   // This comes first, since a # with an odd space after it looks like a comment.
-  if word.chars.first_where(c => is_odd_space(c)) is some(space) {
-    code = Int(space).hex(4).upper_ascii()
+  if word.chars.first_where(c => looks_blank(c)) is some(blank) {
+    code = Int(blank).hex(4).upper_ascii()
     fail Problem {
       message: "U+{code} looks like a space or like nothing: remove it, or type a space",
     }
@@ -109,13 +110,14 @@ fn check_word(word: Str) {
   }
 }
 
-// One of these would make a second name that looks the same as the first.
-fn is_odd_space(c: Char) -> Bool {
-  c is '\u{a0}' | '\u{1680}' | '\u{2000}'..='\u{200b}' | '\u{202f}' | '\u{205f}' | '\u{2060}'
-    | '\u{3000}' | '\u{feff}'
+// One of these would make a second name that looks the same as the first. The marks that change the
+// direction of text are ignorable too, but they're refused as control characters.
+fn looks_blank(c: Char) -> Bool {
+  c is '\u{a0}' | '\u{1680}' | '\u{2000}'..='\u{200a}' | '\u{202f}' | '\u{205f}' | '\u{3000}'
+    or (unicode.is_default_ignorable(c) and not c.is_unsafe_to_print())
 }
 
-fn parse_nodes(words: [Str]) -> Map<Text, NodeId> {
+fn parse_nodes(words: [Text]) -> Map<Text, NodeId> {
   ["nodes", _, ..] = words else fail Problem { message: nodes_come_first }
   var ids = Map<Text, NodeId>()
   for id, name in words[1..] {
@@ -126,7 +128,7 @@ fn parse_nodes(words: [Str]) -> Map<Text, NodeId> {
   ids
 }
 
-fn parse_command(words: [Str], ids: Map<Text, NodeId>) -> Command {
+fn parse_command(words: [Text], ids: Map<Text, NodeId>) -> Command {
   match words {
     ["nodes", ..] => fail Problem { message: "the nodes are already named" }
     ["network", ..] => :network(parse_conditions(words[1..]))
@@ -167,7 +169,7 @@ fn parse_copy(source: Str, target: Str, ids: Map<Text, NodeId>) -> Command {
   :copy_device(from, to)
 }
 
-fn parse_conditions(words: [Str]) -> Conditions {
+fn parse_conditions(words: [Text]) -> Conditions {
   var conditions = Conditions {}
   for setting in words.chunks(2) {
     match setting {
