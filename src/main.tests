@@ -256,6 +256,69 @@ test "a device passes on a move that it got in an earlier moment of signal" with
   })
 }
 
+test "a move is passed on while an earlier one by its device is out of reach" with scenarios {
+  input = """
+    nodes ann bob cy
+    offline cy
+    offline ann
+    move ann vase into tray
+    online ann
+    move ann cup into tray
+    wait 1s
+    offline ann
+    wait 1h
+    online cy
+    wait 10s
+    history cy
+    """
+  with_tool(() => {
+    expect run_command("run", input: input) == printed("""
+      0:00:00 ann confirms 1@ann vase into tray
+      0:00:00 ann confirms 2@ann cup into tray
+      1:00:11 cy has 1 move, 0 skipped
+        2@ann cup into tray
+      """)
+  })
+}
+
+fn twenty_nodes() -> Text { "nodes {List.filled_by(20, id => "d{id}").join(" ")}" }
+
+fn lines_for(count: Size, line: fn(Int) -> Text) -> Text {
+  List.filled_by(count, number => line(number)).join("\n")
+}
+
+test "a move that twenty devices miss through a quiet wait arrives in the end" with scenarios {
+  // test/large.sh has this with a wait of 40 hours.
+  input = """
+    {twenty_nodes()}
+    offline d0
+    move d0 vase into tray
+    online d0
+    {lines_for(100, n => "move d0 object{n} into crate")}
+    wait 1s
+    offline d0
+    wait 10m
+    where d19 vase
+    where d19 object99
+    settle
+    where d19 vase
+    """
+  with_tool(() => {
+    expect run_command("run", input: input) == printed("""
+      0:00:00 d0 confirms 1@d0 vase into tray
+      {lines_for(100, n => "0:00:00 d0 confirms {n + 2}@d0 object{n} into crate")}
+      0:10:01 d19 doesn't know vase
+      0:10:01 d19 finds object99
+        crate
+          object99
+      0:10:01 settled: all nodes agree on 101 moves, 0 skipped
+      0:10:01 d19 finds vase
+        tray
+          vase
+      """)
+  })
+}
+
 test "a skipped move puts its item in dispute, until an ordinary move settles it" with scenarios {
   input = """
     nodes ann

@@ -48,6 +48,24 @@ test "a move spreads through a third device while its author is down" {
   expect simulation.place_on(2, "vase") == "tray"
 }
 
+test "devices that lack the same move don't keep sending each other the later ones" {
+  var simulation = Simulation.new(3, 1)
+  simulation.set_online(0, false)
+  simulation.record(0, "vase", "tray")
+  simulation.set_online(0, true)
+  simulation.record(0, "cup", "tray")
+  simulation.wait(1)
+  simulation.set_online(0, false)
+  heard = Watcher.events.size
+
+  simulation.wait(60)
+  expect Watcher.events[heard..].count(event => delivers_moves(event)) == 0
+}
+
+fn delivers_moves(event: Event) -> Bool {
+  event is :delivered(packet) and packet.message is not :summary(_)
+}
+
 test "a crash at any point of a move keeps it if it was confirmed" {
   action_count = each(0..5)
   var simulation = Simulation.new(3, 1)

@@ -44,9 +44,9 @@ for conditions in '' 'loss 25% repeat 20% delay 40s'; do
   test "$(grep -c '^40:00:00 d[0-9]* has 20 moves' out)" = 20
 done
 
-# Plays the file script in under 10 seconds.
+# Plays the file script in under $2 seconds, or 10.
 play_quickly() {
-  timeout 10 "$PROGRAM" run script > out || { echo "$1 failed, or took too long"; exit 1; }
+  timeout "${2:-10}" "$PROGRAM" run script > out || { echo "$1 failed, or took too long"; exit 1; }
 }
 
 # Three devices in turn move one item 50,000 times. $1 comes first, and $2 is where a puts it.
@@ -99,3 +99,17 @@ awk 'BEGIN {
 }' > script
 play_quickly "20,000 copies"
 grep -q 'c copies b: 20,000 moves, 0 skipped, 0 disputes' out
+
+twenty_nodes="nodes $(seq -s ' ' -f 'd%g' 0 19)"
+
+# Nineteen devices have 500 of d0's moves, and lack its first, through a quiet 40 hours.
+{
+  echo "$twenty_nodes"
+  printf 'offline d0\nmove d0 vase into tray\nonline d0\n'
+  seq -f 'move d0 object%g into crate' 0 499
+  printf 'wait 1s\noffline d0\nwait 40h\nwhere d19 vase\nwhere d19 object499\nsettle\n'
+} > script
+play_quickly "a quiet wait with a move missing" 3
+grep -q "^40:00:01 d19 doesn't know vase" out
+grep -q '^40:00:01 d19 finds object499' out
+grep -q '^40:00:01 settled: all nodes agree on 501 moves' out
