@@ -136,12 +136,10 @@ pub fn Node.on_timer(self) -> List<Action> {
       and (not @is_in_step() or is_honest(summary, @history.moves))
   }
 
-  // Nor does the summary stop short, which would have peers send the same moves again and again.
+  // Nor does it leave one out, which peers would then send again and again.
   claim every action in result {
     if @is_in_step() and action is :send(_, :summary(summary)) {
-      every author: NodeId {
-        not has_serial(@history.moves, author, summary.get(author) else 0)
-      }
+      every move in @history.moves { covers(summary, move) }
     }
   }
 

@@ -342,6 +342,29 @@ test "whatever the others do, two devices get each other's moves in 10 seconds o
   }
 }
 
+test "whatever came before, devices that have caught up with each other send no more moves" (
+  recorded: List<(Who, Bool)>,
+  steps: List<Step>,
+  away: Who,
+  seed: Int,
+) {
+  // The moves that are made offline leave gaps, which last while their device is away.
+  var simulation = Simulation.new(4, seed)
+  simulation.set_conditions(Conditions { loss: 30, repeat: 30, max_delay: 60 })
+  for step in steps { simulation.take_step(step) }
+  for (id, is_online) in recorded {
+    simulation.set_online(id, is_online)
+    simulation.record(id, "vase", "tray")
+  }
+
+  simulation.set_online(away, false)
+  simulation.set_conditions(Conditions {})
+  simulation.wait(300)  // This outlasts any delay that a step can set.
+  heard = Watcher.events.size
+  simulation.wait(10)
+  expect not Watcher.events[heard..].any(event => delivers_moves(event))
+}
+
 // The proofs in fleet.stet assume this of a host.
 test "whatever fails, a journal has just its node's moves, and a stamp names one move" (
   steps: List<Step>,
