@@ -43,6 +43,7 @@ If the two must always match, a copy could go both ways, or be refused when bob 
 16. After `copy ann to bob`, bob has every move that ann had, and still has them after a crash.
 17. A copy makes no new move, and changes no timestamp.
 18. Names with the same composed form (NFC) are one name, in every command.
+19. A device is never answered with a move that it had when it asked, even if it lacks earlier ones.
 
 ## Other rules
 - Items have no kinds, so any item may hold any other.
@@ -78,4 +79,6 @@ If the two must always match, a copy could go both ways, or be refused when bob 
 - After `settle`, every device stays online, and the network is as bad as it was before.
 - One item moved 50,000 times, by three devices in turn with `wait 1s` after each move, runs in
   under 10 seconds. So does the script from `generate --nodes 5 --moves 10000`.
+- Twenty devices get through a quiet `wait 40h` in under 3 seconds, even while they lack one move
+  and have 500 later ones by the same device.
 - Nothing is ever dropped from a history, so a restart takes time in proportion to all moves so far.

@@ -129,7 +129,8 @@ Proved, for one device's rules, which are called a *node* (src/node.stet and wha
 - After a device records a move that isn't skipped, that item isn't in dispute there.
 - When a message arrives, a node warns of just the disputes that it begins or ends. It warns of each
   once, in order of name and after all the saves and reports. Its own moves cause no warning.
-- Each time that its timer fires, a node asks every one of its peers for what it lacks.
+- Each time that its timer fires, a node tells every one of its peers exactly which moves it has.
+  An answer has none of those moves.
 
 Proved, for any number of nodes together, whatever messages are lost, delayed or repeated, and with
 a crash between any two actions (src/fleet.stet):
@@ -162,8 +163,6 @@ Where the proofs stop:
   and the network. It assumes that a device does what its node asks, in order, that a disk saves
   each move whole or not at all and never loses one, and that no message is altered or forged. It
   also assumes that a copy by cable is never cut short.
-- That devices stop sending moves once they all have every move is only tested. While bob lacks
-  one of ann's moves, its peers keep sending it ann's later ones, even those that it has.
 - The model has no clock, and its two devices take turns with nothing else happening meanwhile. That
   any 10 seconds of good signal are enough, whatever the other devices do, is only tested.
 - "Once messages get through" means that each device in turn asks each of its peers and gets the

@@ -21,3 +21,18 @@ test "a gap takes one entry however long it is, and none once it's filled" {
   for serial in [2, 6, 5] { serials.add(serial) }
   expect serials == Serials { end: 8 }
 }
+
+test "the spans that one has without another have just those serials, once each and in order" (
+  added: List<(Author, Serial, Bool)>,
+) {
+  var ours = Holdings.new(), theirs = Holdings.new()
+  for (author, serial, is_ours) in added {
+    if is_ours { ours.add(author, serial) } else { theirs.add(author, serial) }
+  }
+
+  serials: List<Size> = List.filled_by(10, serial => serial)
+  for author in 0..=3 {
+    expect ours.without(theirs, author).flat_map(span => copy serials[span.first..span.end])
+      == serials.filter(serial => ours.has(author, serial) and not theirs.has(author, serial))
+  }
+}

@@ -1,16 +1,14 @@
 // A node's moves, filed by author and serial, so that it can tell cheaply what a peer is missing.
-import ./holdings { Holdings }
+import ./holdings { Holdings, Span, is_in }
 import ./moves { Move, NodeId, is_consistent }
 
-// For each author, by its id, how many of its first moves a node has with no gap. One that's past
-// the end has 0.
-pub type Summary = List<Size>
+// What a node tells its peers that it has. It's exact, even past a gap, or they would send it the
+// later moves again and again.
+pub type Summary = Holdings
 
 // The moves of one author. They may arrive in any order, so there can be gaps.
-type Run { by_serial: Map<Size, Move> = Map(), first_gap: Size = 0, end: Size = 0 }
-  claim every serial in 0..@first_gap { @by_serial.has(serial) }
-  claim not @by_serial.has(@first_gap)
-  claim every serial, move in @by_serial { serial < @end and move.serial == serial }
+type Run { by_serial: Map<Size, Move> = Map() }
+  claim every serial, move in @by_serial { move.serial == serial }
 
 fn Run.add(edit self, move: Move) {
   claim @by_serial.get(move.serial) == move
@@ -19,19 +17,18 @@ fn Run.add(edit self, move: Move) {
   }
 
   @by_serial[move.serial] = move
-  @end = max(@end, move.serial + 1)
-  while @by_serial.has(@first_gap) { @first_gap += 1 }
 }
 
-fn Run.starting_at(self, first: Size) -> List<Move> {
-  claim every serial, move in @by_serial { serial < first or result.has(move) }
-  claim every move in result { move.serial >= first and @by_serial.get(move.serial) == move }
+fn Run.moves_in(self, spans: [Span]) -> List<Move> {
+  claim every move: Move {
+    result.has(move) == (is_in(spans, move.serial) and @by_serial.get(move.serial) == move)
+  }
 
   var found = List<Move>()
-  for serial in min(first, @end)..@end {
-    invariant every earlier, move in @by_serial { not first <= earlier < serial or found.has(move) }
-
-    if @by_serial.get(serial) is some(move) { found.push(move) }
+  for span in spans {
+    for serial in span.first..span.end {
+      found.push(@by_serial.get(serial) else panic("a run has each move that's in the holdings"))
+    }
   }
 
   found
@@ -104,25 +101,7 @@ pub fn Inventory.add_all(edit self, moves: [Move]) {
 pub fn Inventory.next_serial(self, author: NodeId) -> Size {
   claim @find(author, result) is none
 
-  @runs.get(author)?.end else 0
-}
-
-pub fn Inventory.summary(self) -> Summary {
-  // It never says that this node has a move that it lacks.
-  claim every author, count in result {
-    every serial in 0..count { @find(author, serial) is not none }
-  }
-
-  // Nor does it stop short, which would have peers send the same moves again and again.
-  claim every author: NodeId { @find(author, result.get(author) else 0) is none }
-
-  var summary = Summary()
-  for author, run in @runs {
-    summary.grow_to(author + 1, 0)
-    summary[author] = run.first_gap
-  }
-
-  summary
+  @holdings.end_of(author)
 }
 
 // Returns every move that the summary doesn't cover. That includes those past a gap, so that they
@@ -130,22 +109,23 @@ pub fn Inventory.summary(self) -> Summary {
 pub fn Inventory.not_covered_by(self, summary: Summary) -> List<Move> {
   claim every author: NodeId {
     every serial: Size {
-      if @find(author, serial) is some(move) {
-        serial < (summary.get(author) else 0) or result.has(move)
-      }
+      if @find(author, serial) is some(move) { covers(summary, move) or result.has(move) }
     }
   }
 
   claim every move in result { @has(move) and not covers(summary, move) }
 
   var found = List<Move>()
-  for author, run in @runs { found.append(run.starting_at(summary.get(author) else 0)) }
+  for author, run in @runs {
+    found.append(run.moves_in(@holdings.without(summary, author)))
+  }
+
   found
 }
 
 // The summary says that its sender has this move already.
 pub spec fn covers(summary: Summary, move: Move) -> Bool {
-  move.serial < (summary.get(move.stamp.node) else 0)
+  summary.covers(move.stamp.node, move.serial)
 }
 
 pub spec fn has_serial(moves: [Move], author: NodeId, serial: Size) -> Bool {
@@ -154,8 +134,10 @@ pub spec fn has_serial(moves: [Move], author: NodeId, serial: Size) -> Bool {
 
 // All that the summary covers is among these moves.
 pub spec fn is_honest(summary: Summary, moves: [Move]) -> Bool {
-  every author, count in summary {
-    every serial in 0..count { has_serial(moves, author, serial) }
+  every author: NodeId {
+    every serial: Size {
+      not summary.covers(author, serial) or has_serial(moves, author, serial)
+    }
   }
 }
 
@@ -167,6 +149,6 @@ pub proof fn one_answer_catches_up(
   serial: Size,
 ) {
   claim if peer.find(author, serial) is some(move) and asker.find(author, serial) is none {
-    peer.not_covered_by(asker.summary()).has(move)
+    peer.not_covered_by(asker.holdings).has(move)
   }
 }

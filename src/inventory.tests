@@ -10,27 +10,30 @@ fn holding(held: [Move]) -> Inventory {
   inventory
 }
 
-test "a summary stops at a gap, until the gap is filled" {
-  var inventory = holding([move_by(0, 0), move_by(0, 2), move_by(1, 1)])
-  expect inventory.summary() == [1, 0]
+test "an answer fills the asker's gaps, and has none of the later moves that it has" {
+  peer = holding([move_by(0, 0), move_by(0, 1), move_by(0, 2), move_by(1, 0), move_by(1, 1)])
+  var asker = holding([move_by(0, 0), move_by(0, 2), move_by(1, 1)])
+  expect peer.not_covered_by(asker.holdings) == [move_by(0, 1), move_by(1, 0)]
 
-  inventory.add(move_by(0, 1))
-  expect inventory.summary() == [3, 0]
-  expect inventory.next_serial(0) == 3 and inventory.next_serial(2) == 0
+  asker.add(move_by(0, 1))
+  expect peer.not_covered_by(asker.holdings) == [move_by(1, 0)]
+  expect asker.next_serial(0) == 3 and asker.next_serial(2) == 0
 }
 
-test "a summary has 0 for an author that the node never heard of" {
-  expect holding([move_by(2, 0), move_by(0, 0), move_by(0, 1)]).summary() == [2, 0, 1]
+test "a summary covers nothing by an author that the node never heard of" {
+  known = [move_by(2, 0), move_by(0, 0), move_by(0, 1)]
+  peer = holding(known + [move_by(1, 0)])
+  expect peer.not_covered_by(holding(known).holdings) == [move_by(1, 0)]
 }
 
 test "an answer has what the asker lacks, even past a gap or by an author it never heard of" {
   peer = holding([move_by(0, 0), move_by(0, 1), move_by(0, 3), move_by(1, 0)])
   asker = holding([move_by(0, 0)])
-  expect peer.not_covered_by(asker.summary()) == [move_by(0, 1), move_by(0, 3), move_by(1, 0)]
+  expect peer.not_covered_by(asker.holdings) == [move_by(0, 1), move_by(0, 3), move_by(1, 0)]
 }
 
 test "a node that's level or ahead is sent nothing" {
   peer = holding([move_by(0, 0)])
-  expect peer.not_covered_by(peer.summary()).is_empty()
-  expect peer.not_covered_by(holding([move_by(0, 0), move_by(0, 1)]).summary()).is_empty()
+  expect peer.not_covered_by(peer.holdings).is_empty()
+  expect peer.not_covered_by(holding([move_by(0, 0), move_by(0, 1)]).holdings).is_empty()
 }

@@ -151,7 +151,7 @@ pub fn Node.on_timer(self) -> List<Action> {
   if @node_count == 1 { return [] }
 
   // The messages share one summary, or a copy each would fill the memory of a large simulation.
-  summary = Frozen.of(@inventory.summary())
+  summary = Frozen.of(@inventory.holdings)
   var actions = List<Action>()
   for peer in 0..@node_count {
     invariant actions.size == if peer > @id { peer - 1 } else { peer }
@@ -237,7 +237,7 @@ pub fn Node.copy_from(edit self, source: Node) -> List<Move> {
     @is_in_step() and every move in source.history.moves { @history.moves.has(move) }
   }
 
-  missing = source.inventory.not_covered_by(@inventory.summary())
+  missing = source.inventory.not_covered_by(@inventory.holdings)
   prove if source.is_in_step() {
     every move in missing { source.history.moves.has(move) }
   }

@@ -94,7 +94,7 @@ test "a message's warnings come last, by name, and compare only its start with i
 }
 
 test "the timer asks every peer" {
-  question = Message.summary(Frozen.of(Summary()))
+  question = Message.summary(Frozen.of(Summary.new()))
   expect fresh_node(1).on_timer() == [:send(to: 0, question), :send(to: 2, question)]
 
   alone = Node.start(0, 1, [])
