@@ -319,6 +319,30 @@ test "a move that twenty devices miss through a quiet wait arrives in the end" w
   })
 }
 
+test "a backlog reaches twenty devices through an hour's delay" with scenarios {
+  input = """
+    {twenty_nodes()}
+    network delay 1h
+    offline d0
+    {lines_for(20, n => "move d0 object{n} into crate")}
+    online d0
+    wait 3h
+    where d19 object19
+    network delay 0s
+    wait 2h
+    settle
+    """
+  with_tool(() => {
+    expect run_command("run", input: input) == printed("""
+      {lines_for(20, n => "0:00:00 d0 confirms {n + 1}@d0 object{n} into crate")}
+      3:00:00 d19 finds object19
+        crate
+          object19
+      5:00:00 settled: all nodes agree on 20 moves, 0 skipped
+      """)
+  })
+}
+
 test "a skipped move puts its item in dispute, until an ordinary move settles it" with scenarios {
   input = """
     nodes ann
