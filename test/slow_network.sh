@@ -28,3 +28,13 @@ in_turn() {
 
 backlog 1 50000 | settles_quickly 'delay 5m' 50,000
 in_turn 20 5000 | settles_quickly 'delay 30m' 5,000
+
+# However late or often an answer comes, it mustn't cost time for the moves that aren't news.
+for delay in 5m 1h; do
+  for faults in '' 'loss 25% repeat 50%'; do
+    for authors in 1 20; do
+      backlog "$authors" 10000 | settles_quickly "delay $delay $faults" 10,000
+      in_turn "$authors" 1500 | settles_quickly "delay $delay $faults" 1,500
+    done
+  done
+done
