@@ -69,7 +69,9 @@ the very start of a script is passed over.
 To load thousands of moves at once, take their device `offline` first, or put a `wait` after each.
 Otherwise they can arrive out of order and each cause a long replay, which may take minutes in all.
 Since every device asks every other, the messages of a `wait` grow as the square of the number of
-devices. Twenty devices take about a second for `wait 40h`.
+devices. Twenty devices take about a second for `wait 40h`. A device goes on asking while its answers
+are on their way, so with a long delay `--trace` shows the same moves arriving many times. Those
+answers share their memory, and only the moves that are news take time.
 
 A run prints `confirms` when a move is recorded, `now skips` when a node gets a move that it has to
 skip or a replay turns against one, and `now applies` when a skipped move takes effect after all.

@@ -12,7 +12,7 @@ import ./history { History }
 import ./inventory { Summary, covers, is_honest }
 import ./moves { Move, NodeId, is_consistent }
 import ./network { Packet }
-import ./node { Action, Node, saves_in }
+import ./node { Action, Node, carries, saves_in }
 
 pub data Device { node: Node, journal: List<Move> }
 
@@ -95,8 +95,10 @@ pub fn Fleet.deliver(edit self, at: Size, crash: Crash) {
   claim makes_no_move(old @devices, @devices)
 
   // Moves that get through are kept.
-  claim if crash is none and (old @sent)[at].message is :moves(carried) {
-    every move in carried { @devices[(old @sent)[at].to].journal.has(move) }
+  claim every move: Move {
+    if crash is none and carries((old @sent)[at].message, move) {
+      @devices[(old @sent)[at].to].journal.has(move)
+    }
   }
 
   // A summary that gets through, however late, is answered with all that its sender still lacks.
@@ -110,10 +112,7 @@ pub fn Fleet.deliver(edit self, at: Size, crash: Crash) {
 
   packet = copy @sent[at]
   var next = @devices[packet.to].node
-  if packet.message is :moves(arrivals) {
-    proof authors_rule_out_clashes(self, next.history.moves + arrivals)
-  }
-
+  proof can_take_any_packet(self, packet)
   if packet.message is :summary(summary) {
     prove every move in next.history.moves {
       if covers(summary, move) { @devices[packet.from].journal.has(move) }
@@ -319,6 +318,9 @@ pub spec fn is_truthful(packet: Packet, devices: [Device]) -> Bool {
   packet.from < devices.size and packet.to < devices.size and match packet.message {
     :moves(carried) => every move in carried { devices[packet.from].journal.has(move) }
     :summary(summary) => is_honest(summary, devices[packet.from].journal)
+    :answer(answer) => every move: Move {
+      not answer.has(move) or devices[packet.from].journal.has(move)
+    }
   }
 }
 
@@ -339,7 +341,7 @@ pub spec fn has_all_of(device: Device, peer: Device) -> Bool {
 }
 
 pub spec fn brings(packet: Packet, move: Move, to: NodeId) -> Bool {
-  packet.to == to and packet.message is :moves(carried) and carried.has(move)
+  packet.to == to and carries(packet.message, move)
 }
 
 pub spec fn asks(packet: Packet, asker: NodeId, peer: NodeId) -> Bool {
@@ -360,7 +362,7 @@ pub spec fn Fleet.has_seen(self, move: Move) -> Bool {
     or (any device in @devices {
       device.node.history.moves.has(move) or device.journal.has(move)
     })
-    or (any packet in @sent { packet.message is :moves(carried) and carried.has(move) })
+    or (any packet in @sent { carries(packet.message, move) })
 }
 
 // A timestamp names one move for good: no journal loses a move, so this spans every crash.

@@ -6,42 +6,56 @@ import ./moves { Move, NodeId, is_consistent }
 // later moves again and again.
 pub type Summary = Holdings
 
-// The moves of one author. They may arrive in any order, so there can be gaps.
-type Run { by_serial: Map<Size, Move> = Map() }
-  claim every serial, move in @by_serial { move.serial == serial }
+const page_size = 64
 
-fn Run.add(edit self, move: Move) {
-  claim @by_serial.get(move.serial) == move
-  claim every other: Size {
-    other == move.serial or @by_serial.get(other) == (old @by_serial).get(other)
+// The moves of one author, by serial. They may arrive in any order, so there can be gaps. Copies of
+// a run share its pages, so adding a move copies one page at most.
+type Run { pages: List<Frozen<Map<Size, Move>>> = [] }
+  claim every page in @pages {
+    every serial, move in page.value { move.serial == serial }
   }
 
-  @by_serial[move.serial] = move
+spec fn Run.find(self, serial: Size) -> Move? { (try @pages.get(serial / page_size)).get(serial) }
+
+fn Run.add(edit self, move: Move) {
+  claim @find(move.serial) == move
+  claim every other: Size {
+    other == move.serial or @find(other) == (old self).find(other)
+  }
+
+  at = move.serial / page_size
+  if at >= @pages.size { @pages.grow_to(at + 1, Frozen.of(Map())) }
+  @pages[at].edit_value(page => { page[move.serial] = move })
 }
 
 fn Run.moves_in(self, spans: [Span]) -> List<Move> {
-  claim every move: Move {
-    result.has(move) == (is_in(spans, move.serial) and @by_serial.get(move.serial) == move)
+  claim every serial: Size {
+    if is_in(spans, serial) and @find(serial) is some(move) { result.has(move) }
   }
+
+  claim every move in result { is_in(spans, move.serial) and @find(move.serial) == move }
 
   var found = List<Move>()
   for span in spans {
     for serial in span.first..span.end {
-      found.push(@by_serial.get(serial) else panic("a run has each move that's in the holdings"))
+      page = @pages[serial / page_size]
+      found.push(page.get(serial) else panic("a run has each move that's in the holdings"))
     }
   }
 
   found
 }
 
-pub type Inventory { runs: Map<NodeId, Run> = Map(), pub readonly holdings: Holdings }
+pub type Inventory { runs: Map<NodeId, Frozen<Run>> = Map(), pub readonly holdings: Holdings }
   claim every author, run in @runs {
-    every _, move in run.by_serial { move.stamp.node == author }
+    every serial: Size {
+      if run.find(serial) is some(move) { move.stamp.node == author }
+    }
   }
   claim every author: NodeId {
     every serial: Size {
       @holdings.covers(author, serial)
-        == (@runs.get(author) is some(run) and run.by_serial.has(serial))
+        == (@runs.get(author) is some(run) and run.find(serial) is not none)
     }
   }
 
@@ -55,7 +69,7 @@ pub spec fn Inventory.find(self, author: NodeId, serial: Size) -> Move? {
   claim if result is some(move) { move.stamp.node == author and move.serial == serial }
 
   run = @runs.get(author) else return none
-  run.by_serial.get(serial)
+  run.find(serial)
 }
 
 pub spec fn Inventory.has(self, move: Move) -> Bool { @find(move.stamp.node, move.serial) == move }
@@ -78,7 +92,7 @@ pub fn Inventory.add(edit self, move: Move) {
     }
   }
 
-  @runs.get_or_insert_by(move.stamp.node, () => Run {}).add(move)
+  @runs.get_or_insert_by(move.stamp.node, () => Frozen.of(Run {})).edit_value(run => run.add(move))
   @holdings.add(move.stamp.node, move.serial)
 }
 
@@ -121,6 +135,23 @@ pub fn Inventory.not_covered_by(self, summary: Summary) -> List<Move> {
   }
 
   found
+}
+
+pub fn Inventory.count_not_covered_by(self, summary: Summary) -> Int {
+  var count = 0
+  for author, _ in @runs {
+    count += @holdings.without(summary, author).sum(span => span.end - span.first)
+  }
+
+  count
+}
+
+pub fn Inventory.is_covered_by(self, summary: Summary) -> Bool {
+  claim if result {
+    every move: Move { not @has(move) or covers(summary, move) }
+  }
+
+  @holdings == summary or @runs.all((author, _) => @holdings.without(summary, author).is_empty())
 }
 
 // The summary says that its sender has this move already.

@@ -3,6 +3,7 @@
 // two of them, and then the host makes a new node from the journal, with `Node.start`.
 part proofs/node
 
+import ./answer { Answer }
 import ./arrangement { Item, Place }
 import ./disputes { are_alike_for, are_in_name_order, in_dispute }
 import ./history { History, Outcome }
@@ -12,6 +13,7 @@ import ./moves { Move, NodeId, Stamp, had, is_consistent, is_older }
 pub type Message =
   | moves(List<Move>)
   | summary(Frozen<Summary>)  // asks for all that the sender lacks
+  | answer(Answer)
 
 pub type Action =
   | save(Move)  // add it to the journal, and don't go on until it's durable
@@ -24,8 +26,8 @@ pub type Node {
   pub readonly id: NodeId,
   pub readonly node_count: Size,
   pub readonly history: History,
-  inventory: Inventory,
-  disputed: Set<Item>,  // what a message's warnings compare with
+  inventory: Frozen<Inventory>,  // shared with the answers that are on their way
+  disputed: Set<Item>,           // what a message's warnings compare with
 }
   claim @id < @node_count
   claim every item: Item { @disputed.has(item) == in_dispute(@history, item) }
@@ -52,7 +54,8 @@ pub fn Node.start(id: NodeId, node_count: Size, journal: [Move]) -> Node {
   var history = History.new(), inventory = Inventory.new()
   history.merge(journal)
   inventory.add_all(journal)
-  Node { id, node_count, history, inventory, disputed: Set.of(disputes.disputed_items(history)) }
+  disputed = Set.of(disputes.disputed_items(history))
+  Node { id, node_count, history, inventory: Frozen.of(inventory), disputed }
 }
 
 // Records a staff member's move. It needs no network.
@@ -109,7 +112,7 @@ pub fn Node.record(edit self, item: Item, place: Place) -> List<Action> {
   }
 
   @history.append(move)
-  @inventory.add(move)
+  @inventory.edit_value(held => held.add(move))
   proof disputes.is_settled_by_last(@history)
   proof appending_spares_other_items(old @history, @history, move)
   _ = disputes.refresh(edit @disputed, @history, [item])  // A node's own move causes no warning.
@@ -169,27 +172,23 @@ pub fn Node.receive(edit self, from: NodeId, message: Message) -> List<Action> {
   // No move is lost, and each new one came in the message and is saved.
   claim every move in old @history.moves { @history.moves.has(move) }
   claim every move in @history.moves {
-    (old @history.moves).has(move)
-      or (message is :moves(arrivals) and arrivals.has(move) and result.has(:save(move)))
+    (old @history.moves).has(move) or (carries(message, move) and result.has(:save(move)))
   }
 
   // Each move that arrives is remembered whole, with its item and its place.
-  claim if message is :moves(arrivals) and is_consistent(old @history.moves + arrivals) {
-    every arrival in arrivals { @history.moves.has(arrival) }
+  claim if (old self).can_take(message) {
+    every move: Move { not carries(message, move) or @history.moves.has(move) }
   }
 
-  claim if (old self).is_in_step()
-      and (message is not :moves(arrivals) or is_consistent(old @history.moves + arrivals)) {
-    @is_in_step()
-  }
+  claim if (old self).is_in_step() and (old self).can_take(message) { @is_in_step() }
 
   // It only saves moves that arrived, so a restart can't bring back one that nobody made.
   claim every action in result {
-    if action is :save(move) { message is :moves(arrivals) and arrivals.has(move) }
+    if action is :save(move) { carries(message, move) }
   }
 
   claim not result.any(action => action is :confirm(_, _))
-  claim if message is :moves(_) { not result.any(action => action is :send(_, _)) }
+  claim if message is not :summary(_) { not result.any(action => action is :send(_, _)) }
 
   claim reports_changes(result, old @history, @history)
   claim reports_come_last(result)
@@ -202,17 +201,16 @@ pub fn Node.receive(edit self, from: NodeId, message: Message) -> List<Action> {
   }
 
   // A message leaves the node with no news in it, and one with no news changes nothing.
-  claim not @is_news(message)
+  claim if message is not :answer(_) or (old self).can_take(message) { not @is_news(message) }
   claim if not (old self).is_news(message) {
     identical(self, old self) and result.all(action => action is :send(_, _))
   }
 
   match message {
     :moves(arrivals) => @learn(arrivals)
-    :summary(summary) => {
-      missing = @inventory.not_covered_by(summary)
-      if missing.is_empty() { [] } else { [:send(to: from, :moves(missing))] }
-    }
+    :answer(answer) => @learn(answer.not_covered_by(@inventory.holdings))
+    :summary(summary) if @inventory.is_covered_by(summary) => []
+    :summary(summary) => [:send(to: from, :answer(Answer { held: @inventory, asked: summary }))]
   }
 }
 
@@ -260,6 +258,28 @@ pub fn saves_in(actions: [Action]) -> List<Move> {
   actions.filter_map(action => if action is :save(move) { move } else { none })
 }
 
+pub spec fn carries(message: Message, move: Move) -> Bool {
+  match message {
+    :moves(carried) => carried.has(move)
+    :summary(_) => false
+    :answer(answer) => answer.has(move)
+  }
+}
+
+// The message's moves clash neither with each other nor with this node's. An answer is read with
+// the help of the inventory, so that has to be in step too. In a fleet, all this always holds.
+pub spec fn Node.can_take(self, message: Message) -> Bool {
+  match message {
+    :moves(arrivals) => is_consistent(@history.moves + arrivals)
+    :summary(_) => true
+    :answer(answer) => @is_in_step() and every a: Move {
+      every b: Move {
+        if answer.has(a) and (answer.has(b) or @history.moves.has(b)) { not moves.clash(a, b) }
+      }
+    }
+  }
+}
+
 // One message to the asker, or none if there's nothing to send.
 pub spec fn is_answer(actions: [Action], asker: NodeId, summary: Summary, held: [Move]) -> Bool {
   if actions.is_empty() {
@@ -267,10 +287,11 @@ pub spec fn is_answer(actions: [Action], asker: NodeId, summary: Summary, held: 
   }
 
   actions.size == 1
-    and actions[0] is :send(to, :moves(sent))
+    and actions[0] is :send(to, :answer(sent))
     and to == asker
-    and (every move in held { covers(summary, move) or sent.has(move) })
-    and (every move in sent { held.has(move) and not covers(summary, move) })
+    and every move: Move {
+      sent.has(move) == (held.has(move) and not covers(summary, move))
+    }
 }
 
 // The move at this position is skipped and wasn't before, or the other way around. One that's new
@@ -335,8 +356,8 @@ pub proof fn in_step_is_consistent(node: Node) {
 }
 
 pub spec fn Node.is_news(self, message: Message) -> Bool {
-  message is :moves(arrivals) and any arrival in arrivals {
-    every move in @history.moves { move.stamp != arrival.stamp }
+  any arrival: Move {
+    carries(message, arrival) and every move in @history.moves { move.stamp != arrival.stamp }
   }
 }
 
@@ -385,7 +406,7 @@ fn Node.learn(edit self, arrivals: [Move]) -> List<Action> {
   news + changed.map(item => Action.warn(item, is_disputed: @disputed.has(item)))
 }
 
-fn remember(edit history: History, edit inventory: Inventory, fresh: [Move]) {
+fn remember(edit history: History, edit inventory: Frozen<Inventory>, fresh: [Move]) {
   claim every move in old history.moves { history.moves.has(move) }
   claim every move in history.moves { (old history.moves).has(move) or fresh.has(move) }
   claim every arrival in fresh {
@@ -409,7 +430,7 @@ fn remember(edit history: History, edit inventory: Inventory, fresh: [Move]) {
 
   proof moves.consistent_parts(history.moves, fresh)
   history.merge(fresh)
-  inventory.add_all(fresh)
+  inventory.edit_value(held => held.add_all(fresh))
 }
 
 fn items_in(actions: [Action]) -> List<Item> {

@@ -108,7 +108,20 @@ test "a summary is answered with what its sender lacks, whoever made it" {
   _ = cy.receive(1, :moves([made[0]]))
 
   [:send(0, question), _] = cy.on_timer() else panic("cy asks ann first")
-  expect ann.receive(2, question) == [:send(to: 2, :moves([made[1]]))]
+  [:send(2, :answer(answer))] = ann.receive(2, question) else panic("ann only answers cy")
+  expect answer.not_covered_by(Summary.new()) == [made[1]] and answer.move_count() == 1
+}
+
+test "a late answer brings what its receiver still lacks, and nothing from after it was sent" {
+  var ann = fresh_node(0), bob = fresh_node(1)
+  made = List.filled_by(each(3, 64, 150), number => ann.make("object{number}", "crate"))
+  [:send(0, question), _] = bob.on_timer() else panic("bob asks ann first")
+  [:send(1, answer)] = ann.receive(1, question) else panic("ann only answers bob")
+
+  _ = ann.make("vase", "tray")
+  _ = bob.receive(0, :moves([made[1]]))
+  expect saved(bob.receive(0, answer)) == [made[0]] + made[2..]
+  expect bob.receive(0, answer).is_empty()
 }
 
 test "a copy brings each missing move once, whoever made it, and even past a gap" {

@@ -171,6 +171,7 @@ fn describe(packet: Packet, names: [Text]) -> Text {
   contents = match packet.message {
     :moves(sent) => sent.size.with_noun("move", "moves")
     :summary(_) => "a summary"
+    :answer(answer) => answer.move_count().with_noun("move", "moves")
   }
 
   "{contents} from {names[packet.from]} to {names[packet.to]}"

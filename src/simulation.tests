@@ -1,4 +1,5 @@
 import ./disputes { disputed_items, open_positions }
+import ./inventory { Summary }
 import ./moves { Stamp }
 
 // Notes each confirmation, as a staff member would, and all else that happens.
@@ -385,9 +386,17 @@ test "whatever fails, a journal has just its node's moves, and a stamp names one
   }
 
   for event in Watcher.events {
-    if event is :delivered(packet) | :lost(packet) and packet.message is :moves(carried) {
-      expect carried.all(move => simulation.devices[packet.from].journal.has(move))
+    if event is :delivered(packet) | :lost(packet) {
+      expect moves_in(packet).all(move => simulation.devices[packet.from].journal.has(move))
     }
+  }
+}
+
+fn moves_in(packet: Packet) -> List<Move> {
+  match packet.message {
+    :moves(carried) => carried
+    :summary(_) => []
+    :answer(answer) => answer.not_covered_by(Summary.new())
   }
 }
 

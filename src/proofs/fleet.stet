@@ -31,6 +31,8 @@ spec fn is_safe_action(
     :send(to, :moves(carried)) => to < devices.size
       and every move in carried { journal.has(move) or actions[..at].has(:save(move)) }
     :send(to, :summary(summary)) => to < devices.size and is_honest(summary, journal)
+    :send(to, :answer(answer)) => to < devices.size
+      and every move: Move { not answer.has(move) or journal.has(move) }
   }
 }
 
@@ -40,6 +42,17 @@ proof fn authors_rule_out_clashes(fleet: Fleet, made: [Move]) {
   claim is_consistent(made)
 
   prove every device in fleet.devices { is_consistent(device.node.history.moves) }
+}
+
+proof fn can_take_any_packet(fleet: Fleet, packet: Packet) {
+  require is_truthful(packet, fleet.devices)
+  claim fleet.devices[packet.to].node.can_take(packet.message)
+
+  held = fleet.devices[packet.to].node.history.moves
+  sent = fleet.devices[packet.from].journal
+  authors_rule_out_clashes(fleet, held + sent)
+  moves.consistent_parts(held, sent)
+  if packet.message is :moves(arrivals) { authors_rule_out_clashes(fleet, held + arrivals) }
 }
 
 proof fn stays_truthful(packet: Packet, before: [Device], after: [Device]) {
