@@ -248,7 +248,7 @@ fn Fleet.carry_out(edit self, id: NodeId, take next: Node, actions: [Action], cr
   claim every move in @devices[id].journal { (old next).history.moves.has(move) }
   claim if crash is none {
     identical(@devices[id].node, old next)
-      and @sent == old @sent + packets_in(actions, id)
+      and identical(@sent, old @sent + packets_in(actions, id))
       and @confirmed == old @confirmed + confirmations_in(actions)
   }
 
