@@ -647,6 +647,34 @@ test "a warning that a crash cuts off isn't repeated, and the dispute is still l
   })
 }
 
+test "a restart counts the dispute whose warning a crash cut off" with scenarios {
+  input = """
+    nodes ann bob
+    restart ann
+    move ann vase into tray
+    move bob vase into shelf
+    crash bob after 1
+    wait 1s
+    restart bob
+    disputes bob
+    """
+  with_tool(() => {
+    expect run_command("run", input: input) == printed("""
+      0:00:00 ann crashes
+      0:00:00 ann restarts with 0 moves, 0 skipped, 0 disputes
+      0:00:00 ann confirms 1@ann vase into tray
+      0:00:00 bob confirms 1@bob vase into shelf
+      0:00:00 bob crashes
+      0:00:00 ann now disputes vase
+      0:00:01 bob restarts with 2 moves, 0 skipped, 1 dispute
+      0:00:01 bob has 1 dispute
+        vase, shown in shelf
+          1@ann vase into tray
+          1@bob vase into shelf
+      """)
+  })
+}
+
 test "after a handover by cable, the next move causes no dispute" with scenarios {
   input = """
     nodes ann bob
