@@ -1075,6 +1075,26 @@ test "a generated script settles, and the same seed repeats a run" with scenario
   })
 }
 
+test "whatever came before, a restart gives the counts that show and disputes then give" (seed: u8)
+    with scenarios {
+  with_tool(() => {
+    generated = run_command("generate --seed {seed} --items 4 --moves {seed % 20}").stdout
+    start = "{generated.cut_text("settle\n").0}crash device1\n"
+    asked = run_command("run", input: "{start}restart device1\nshow device1\ndisputes device1\n")
+    [totals, disputed] = words_after(" device1 has ", asked) else panic("both have a heading")
+
+    settled = run_command("run", input: "{start}settle\n")
+    for played in [asked, settled] {
+      expect words_after(" device1 restarts with ", played).last() == "{totals}, {disputed}"
+    }
+  })
+}
+
+// Returns the rest of each printed line that has this phrase.
+fn words_after(phrase: Str, played: CommandResult) -> List<Text> {
+  played.stdout.lines().filter_map(line => "{try line.cut_text(phrase).1}")
+}
+
 test "a reader that goes away ends the tool with 141" with scenarios {
   with_tool(() => {
     process = start_command("run quiet")
