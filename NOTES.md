@@ -44,6 +44,7 @@ If the two must always match, a copy could go both ways, or be refused when bob 
 17. A copy makes no new move, and changes no timestamp.
 18. Names with the same composed form (NFC) are one name, in every command.
 19. A device is never answered with a move that it had when it asked, even if it lacks earlier ones.
+20. A restart's counts are those that `show` and `disputes` then give.
 
 ## Other rules
 - Items have no kinds, so any item may hold any other.

@@ -92,7 +92,10 @@ other than where it's shown:
 To settle it, find the object and record an ordinary `move`, even to where it's already shown.
 
 A device prints `now disputes` when a message puts an item in dispute, and `no longer disputes` when
-a message ends that. Its own moves and its restarts print no such warning.
+a message ends that. Its own moves and its restarts print no such warning. Since a crash can cut a
+warning off, every restart, including one by `settle`, gives the counts of `show` and `disputes`:
+
+    0:00:01 bob restarts with 2 moves, 0 skipped, 1 dispute
 
 ## Copying by cable
 
@@ -179,7 +182,7 @@ Only tested:
 - The simulator that `run` uses, which is separate from the model. That includes whether it really
   saves each recorded, received or copied move, and does what a node asks in order.
 - Reading scripts.
-- All printing, including the words of `disputes`, the marks in `show`, the line for a copy, and
-  which lines `where` and `history` pick.
+- All printing, including the words of `disputes`, the marks in `show`, the counts for a copy or a
+  restart, and which lines `where` and `history` pick.
 - What a copy does when a device is down, offline or about to crash.
 - Speed.

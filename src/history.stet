@@ -40,6 +40,8 @@ pub fn History.count_before(self, stamp: Stamp) -> Size {
   @moves.partition_point(move => move.stamp.is_before(stamp))
 }
 
+pub fn History.skipped_count(self) -> Size { @outcomes.count(outcome => outcome is :skipped) }
+
 // Adds a move that's later than all the others, so nothing has to be undone.
 pub fn History.append(edit self, take move: Move) {
   proved require every held in @moves { is_older(held.stamp, move.stamp) }

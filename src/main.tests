@@ -89,7 +89,7 @@ test "a move that was confirmed just before a crash reaches the other node" with
       0:00:00 ann crashes
       0:00:00 ann is down, and can't record lamp into tray
       0:00:00 ann is down
-      0:00:00 ann restarts with 1 move
+      0:00:00 ann restarts with 1 move, 0 skipped, 0 disputes
       0:00:00 settled: all nodes agree on 1 move, 0 skipped
       0:00:00 bob has 1 move, 0 skipped
         tray
@@ -112,7 +112,7 @@ test "a device that crashes misses a move, and catches up after its restart" wit
     expect run_command("run", input: input) == printed("""
       0:00:00 bob crashes
       0:00:00 ann confirms 1@ann vase into tray
-      0:00:01 bob restarts with 0 moves
+      0:00:01 bob restarts with 0 moves, 0 skipped, 0 disputes
       0:00:10 bob has 1 move, 0 skipped
         1@ann vase into tray
       """)
@@ -173,12 +173,12 @@ test "a device that restarts every 10 seconds catches up" with scenarios {
       0:00:00 bob crashes
       0:00:00 cy confirms 1@cy vase into tray
       0:01:00 ann crashes
-      0:01:00 ann restarts with 0 moves
+      0:01:00 ann restarts with 0 moves, 0 skipped, 0 disputes
       0:01:10 ann has 1 move, 0 skipped
         tray
           vase
       0:01:10 ann crashes
-      0:01:10 ann restarts with 1 move
+      0:01:10 ann restarts with 1 move, 0 skipped, 0 disputes
       0:01:20 ann has 1 move, 0 skipped
         tray
           vase
@@ -436,7 +436,7 @@ test "an object that was moved offline is disputed, through a restart, until it'
       1:00:10 ann now disputes vase
       1:00:10 bob now disputes vase
       1:00:11 ann crashes
-      1:00:11 ann restarts with 5 moves
+      1:00:11 ann restarts with 5 moves, 0 skipped, 1 dispute
       1:00:11 ann has 1 dispute
         vase, shown in shelf
           2@ann vase into tray
@@ -632,7 +632,7 @@ test "a warning that a crash cuts off isn't repeated, and the dispute is still l
       0:00:01 bob is down
       0:00:01 bob is down
       0:00:01 bob is down
-      0:00:01 bob restarts with 2 moves
+      0:00:01 bob restarts with 2 moves, 0 skipped, 1 dispute
       0:00:01 bob confirms 2@bob vase into vase (skipped: vase would be inside itself)
       0:00:01 bob has 1 dispute
         vase, shown in crate
@@ -779,7 +779,7 @@ test "copied moves outlast a restart, and are passed on" with scenarios {
       0:00:00 bob copies ann: 2 moves, 0 skipped, 0 disputes
       0:00:00 ann crashes
       0:00:00 bob crashes
-      0:00:00 bob restarts with 2 moves
+      0:00:00 bob restarts with 2 moves, 0 skipped, 0 disputes
       0:00:10 cy has 2 moves, 0 skipped
         room
           tray
@@ -814,7 +814,7 @@ test "a copy with a device that's down says which, and changes nothing" with sce
       0:00:00 ann crashes
       0:00:00 ann is down
       0:00:00 bob is down
-      0:00:00 bob restarts with 0 moves
+      0:00:00 bob restarts with 0 moves, 0 skipped, 0 disputes
       0:00:00 ann is down
       0:00:00 bob has 0 moves, 0 skipped
       """)
@@ -842,7 +842,7 @@ test "a copy isn't an action, and doesn't cancel a crash that's still to come" w
       0:00:00 bob copies ann: 2 moves, 0 skipped, 0 disputes
       0:00:00 bob crashes
       0:00:00 ann crashes
-      0:00:00 bob restarts with 3 moves
+      0:00:00 bob restarts with 3 moves, 0 skipped, 0 disputes
       0:00:00 bob has 3 moves, 0 skipped
         1@ann vase into tray
         2@ann cup into tray
@@ -871,7 +871,7 @@ test "a second copy, a copy back and a late message add nothing" with scenarios 
       0:00:00 bob copies ann: 2 moves, 1 skipped, 1 dispute
       0:00:00 ann copies bob: 2 moves, 1 skipped, 1 dispute
       0:00:20 bob crashes
-      0:00:20 bob restarts with 2 moves
+      0:00:20 bob restarts with 2 moves, 1 skipped, 1 dispute
       0:00:20 bob has 2 moves, 1 skipped
         1@ann vase into tray
         2@ann tray into vase (skipped: tray would be inside itself)
@@ -913,7 +913,7 @@ test "a copy erases no move that its source lacks, and no stamp is used again" w
       0:00:01 ann confirms 1@ann vase into tray
       0:00:01 bob copies ann: 3 moves, 0 skipped, 1 dispute
       0:00:01 bob crashes
-      0:00:01 bob restarts with 3 moves
+      0:00:01 bob restarts with 3 moves, 0 skipped, 1 dispute
       0:00:01 bob confirms 3@bob cup out
       0:00:01 bob has 4 moves, 0 skipped
         1@ann vase into tray

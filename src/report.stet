@@ -2,6 +2,7 @@
 // name, by its id.
 import ./arrangement { Item, Place }
 import ./audit { Violation }
+import ./counts { Counts }
 import ./disputes { disputed_items, is_disputed, open_positions }
 import ./history { History, Outcome }
 import ./moves { Move }
@@ -21,8 +22,7 @@ pub fn event(happened: Event, names: [Text]) -> Text {
     :warned(id, item, false) => "{names[id]} no longer disputes {item}"
     :not_recorded(id, item, place) => "{names[id]} is down, and can't record {wish(item, place)}"
     :crashed(id) => "{names[id]} crashes"
-    :restarted(id, move_count) =>
-      "{names[id]} restarts with {move_count.with_noun("move", "moves")}"
+    :restarted(id, counted) => "{names[id]} restarts with {all_totals(counted)}"
     :delivered(packet) => "delivered: {describe(packet, names)}"
     :lost(packet) => "lost: {describe(packet, names)}"
   }
@@ -35,10 +35,17 @@ pub fn violation(broken: Violation, names: [Text]) -> Text {
   }
 }
 
-pub fn totals(known: History) -> Text {
-  skipped = known.outcomes.count(outcome => outcome is :skipped)
-  "{known.moves.size.with_noun("move", "moves")}, {skipped.with_commas()} skipped"
+pub fn totals(known: History) -> Text { move_totals(known.moves.size, known.skipped_count()) }
+
+fn all_totals(counted: Counts) -> Text {
+  "{move_totals(counted.moves, counted.skipped)}, {dispute_total(counted.disputes)}"
 }
+
+fn move_totals(count: Size, skipped: Size) -> Text {
+  "{count.with_noun("move", "moves")}, {skipped.with_commas()} skipped"
+}
+
+fn dispute_total(count: Size) -> Text { count.with_noun("dispute", "disputes") }
 
 // What a device says when it's asked. The heading follows its name.
 pub data Listing { heading: Text, lines: List<Text> }
@@ -99,16 +106,13 @@ pub fn dispute_listing(known: History, names: [Text]) -> Listing {
     }
   }
 
-  Listing { heading: "has {dispute_total(items)}", lines }
+  Listing { heading: "has {dispute_total(items.size)}", lines }
 }
 
 // Says what a device has, now that it has copied the source.
 pub fn copy_listing(known: History, source: Str) -> Listing {
-  heading = "copies {source}: {totals(known)}, {dispute_total(disputed_items(known))}"
-  Listing { heading, lines: [] }
+  Listing { heading: "copies {source}: {all_totals(Counts.of(known))}", lines: [] }
 }
-
-fn dispute_total(items: [Item]) -> Text { items.size.with_noun("dispute", "disputes") }
 
 // Lists every item that a move names, indented below its container, and in order of name.
 fn tree_lines(known: History) -> List<Text> {

@@ -2,6 +2,7 @@
 // its power supply.
 import ./arrangement { Item, Place }
 import ./audit
+import ./counts { Counts }
 import ./history { History, Outcome }
 import ./moves { Move, NodeId }
 import ./network { Conditions, Network, Packet, Seconds }
@@ -15,7 +16,7 @@ pub type Event =
   | warned(NodeId, Item, is_disputed: Bool)
   | not_recorded(NodeId, Item, Place)  // The device was down.
   | crashed(NodeId)
-  | restarted(NodeId, move_count: Size)
+  | restarted(NodeId, Counts)
   | delivered(Packet)
   | lost(Packet)
 
@@ -73,7 +74,7 @@ pub fn Simulation.crash_after(edit self, id: NodeId, action_count: Size) {
 pub fn Simulation.restart(edit self, id: NodeId) {
   @crash(id)
   started = Node.start(id, @devices.size, @devices[id].journal)
-  Watcher.see(@now, :restarted(id, move_count: started.history.moves.size))
+  Watcher.see(@now, :restarted(id, Counts.of(started.history)))
   audit.check_kept(id, started.history, @devices[id].confirmed)
   @devices[id].node = started
 }

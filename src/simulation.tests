@@ -144,7 +144,8 @@ test "what's sent while offline is lost, even if the sender is back before it wo
 test "a restart crashes a running device first" {
   var simulation = Simulation.new(1, 1)
   simulation.restart(0)
-  expect Watcher.events == [:crashed(0), :restarted(0, move_count: 0)]
+  expect Watcher.events
+    == [:crashed(0), :restarted(0, Counts { moves: 0, skipped: 0, disputes: 0 })]
 }
 
 test "a crash, a restart and settling each cancel a crash that's still to come" {
