@@ -91,6 +91,13 @@ other than where it's shown:
 
 To settle it, find the object and record an ordinary `move`, even to where it's already shown.
 
+**A skipped move settles nothing.** After `move ann tray into crate`, `move bob crate into tray` and
+`settle`, the tray is shown in the crate, and the crate is in dispute. If bob finds the crate in the
+tray and records just that, his move is skipped too. He has to take the tray out first:
+
+    move bob tray out
+    move bob crate into tray
+
 A device prints `now disputes` when a message puts an item in dispute, and `no longer disputes` when
 a message ends that. Its own moves and its restarts print no such warning. Since a crash can cut a
 warning off, every restart, including one by `settle`, gives the counts of `show` and `disputes`:

@@ -675,6 +675,51 @@ test "a restart counts the dispute whose warning a crash cut off" with scenarios
   })
 }
 
+test "a skipped move settles nothing, so crossed moves need the container taken out first"
+    with scenarios {
+  input = """
+    nodes ann bob
+    move ann tray into crate
+    move bob crate into tray
+    crash bob after 1
+    wait 1s
+    settle
+    move bob crate into tray
+    disputes bob
+    move bob tray out
+    move bob crate into tray
+    settle
+    show ann
+    restart ann
+    """
+  with_tool(() => {
+    expect run_command("run", input: input) == printed("""
+      0:00:00 ann confirms 1@ann tray into crate
+      0:00:00 bob confirms 1@bob crate into tray
+      0:00:00 bob crashes
+      0:00:00 ann now skips 1@bob crate into tray
+      0:00:00 ann now disputes crate
+      0:00:01 bob restarts with 2 moves, 1 skipped, 1 dispute
+      0:00:01 settled: all nodes agree on 2 moves, 1 skipped
+      0:00:01 bob confirms 2@bob crate into tray (skipped: crate would be inside itself)
+      0:00:01 bob has 1 dispute
+        crate, shown at the top level
+          1@bob crate into tray (skipped: crate would be inside itself)
+          2@bob crate into tray (skipped: crate would be inside itself)
+      0:00:01 bob confirms 3@bob tray out
+      0:00:01 bob confirms 4@bob crate into tray
+      0:00:01 ann now skips 2@bob crate into tray
+      0:00:01 ann no longer disputes crate
+      0:00:01 settled: all nodes agree on 5 moves, 2 skipped
+      0:00:01 ann has 5 moves, 2 skipped
+        tray
+          crate
+      0:00:01 ann crashes
+      0:00:01 ann restarts with 5 moves, 2 skipped, 0 disputes
+      """)
+  })
+}
+
 test "after a handover by cable, the next move causes no dispute" with scenarios {
   input = """
     nodes ann bob
