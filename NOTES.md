@@ -1,18 +1,7 @@
 # Notes
 
 ## Open questions about the spec
-**What should `copy ann to bob` do with moves that bob has and ann lacks?** The ticket says that
-bob's saved moves "become those that ann has", which would erase them. That breaks rules below that
-the ticket doesn't name, so for now **bob keeps them, and gains all of ann's**. ann is unchanged, so
-the two then list different things until they sync, or until `copy bob to ann`. When ann has all of
-bob's moves, the copy is exact, as the ticket says.
-- Erasing bob's own moves would lose ones that were confirmed, perhaps for good (rule 5), and bob
-  could then use their timestamps again (rule 7).
-- Erasing a third device's move would let a repeated message change bob (rule 6), and could leave
-  bob without a move of a peer that it has been in touch with for 10 seconds (rule 9). A device
-  can't tell whether a repeat is still on its way, so it keeps these even when it's offline.
-
-If the two must always match, a copy could go both ways, or be refused when bob has such moves.
+None.
 
 ## Rules that must always hold
 1. Once all messages get through, every device shows the same arrangement.
@@ -41,7 +30,8 @@ If the two must always match, a copy could go both ways, or be refused when bob 
 15. `now disputes` and `no longer disputes` name just the items whose state differs before and after
     a whole message. They follow its saves and its other reports, in order of item name.
 16. After `copy ann to bob`, bob has every move that ann had, and still has them after a crash.
-17. A copy makes no new move, and changes no timestamp.
+17. A copy erases nothing, and doesn't change its source. It makes no new move, and changes no
+    timestamp.
 18. Names with the same composed form (NFC) are one name, in every command.
 19. A device is never answered with a move that it had when it asked, even if it lacks earlier ones.
 20. A restart's counts are those that `show` and `disputes` then give.

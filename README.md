@@ -116,8 +116,7 @@ A copy works online or offline, takes no time, sends no message and doesn't chan
 device is down, it only says so, as in `ann is down`. Copying a device to itself is a mistake.
 
 **A copy erases nothing.** If ann has all of bob's moves, the two then list the same. If bob has
-moves that ann lacks, it keeps them, and `copy bob to ann` then makes the two match. NOTES.md says
-why.
+moves that ann lacks, it keeps them, and `copy bob to ann` then makes the two match.
 
 ## What's proved, and what isn't
 
