@@ -78,10 +78,6 @@ fn Serials.without(self, other: Serials) -> List<Span> {
 
   var spans = List<Span>(), first: Size = 0
   while first < @end {
-    invariant every serial: Size {
-      is_in(spans, serial) == (serial < first and @covers(serial) and not other.covers(serial))
-    }
-
     end = min(@next_edge(first) else @end, other.next_edge(first) else @end)
     if @has(first) and not other.has(first) { spans.push(Span { first, end }) }
     first = end

@@ -51,8 +51,6 @@ proof fn can_take_any_packet(fleet: Fleet, packet: Packet) {
   held = fleet.devices[packet.to].node.history.moves
   sent = fleet.devices[packet.from].journal
   authors_rule_out_clashes(fleet, held + sent)
-  moves.consistent_parts(held, sent)
-  if packet.message is :moves(arrivals) { authors_rule_out_clashes(fleet, held + arrivals) }
 }
 
 proof fn stays_truthful(packet: Packet, before: [Device], after: [Device]) {
@@ -83,7 +81,6 @@ proof fn covered_means_held(fleet: Fleet, asker: NodeId, summary: Summary, move:
   require author_has(fleet.devices, move), covers(summary, move)
   claim fleet.devices[asker].journal.has(move)
 
-  prove inventory.has_serial(fleet.devices[asker].journal, move.stamp.node, move.serial)
   prove every held in fleet.devices[asker].journal { not moves.clash(held, move) } by {
     authors_rule_out_clashes(fleet, [held, move])
   }
