@@ -72,6 +72,6 @@ None.
   under 10 seconds. So does the script from `generate --nodes 5 --moves 10000`.
 - Twenty devices get through a quiet `wait 40h` in under 3 seconds, even while they lack one move
   and have 500 later ones by the same device.
-- With twenty devices, a backlog of 50,000 moves under `delay 5m` takes under 10 seconds and 2 GB. So
-  do 5,000 moves, one a second, under `delay 30m`.
+- With twenty devices, a backlog of 50,000 moves under `delay 5m` takes under 10 seconds and 2 GB.
+  So do 5,000 moves, one a second, under `delay 30m`.
 - Nothing is ever dropped from a history, so a restart takes time in proportion to all moves so far.

@@ -39,9 +39,9 @@ A line whose first word begins with `#` is a comment. After a command, only a `#
 itself starts a comment, and any other word before that which begins with `#` is a mistake. So
 `tray#4` is a name, `tray #4` is refused, and `tray # 4` means `tray`.
 
-Every name, of an item or a device, is compared, ordered and printed in Unicode's composed form, NFC.
-So `café` is one name, whether its `é` is one character or two. **Other look-alikes stay different.**
-`Vase` and `vase` are two items, and moving them to two places starts no dispute.
+Every name, of an item or a device, is compared, ordered and printed in Unicode's composed form,
+NFC. So `café` is one name, whether its `é` is one character or two. **Other look-alikes stay
+different.** `Vase` and `vase` are two items, and moving them to two places starts no dispute.
 
 Pasted text can hold characters that look like a space or like nothing. Outside a comment, each of
 these is a mistake: U+00A0, U+1680, U+2000 to U+200A, U+202F, U+205F, U+3000, and any character that
@@ -69,9 +69,9 @@ the very start of a script is passed over.
 To load thousands of moves at once, take their device `offline` first, or put a `wait` after each.
 Otherwise they can arrive out of order and each cause a long replay, which may take minutes in all.
 Since every device asks every other, the messages of a `wait` grow as the square of the number of
-devices. Twenty devices take about a second for `wait 40h`. A device goes on asking while its answers
-are on their way, so with a long delay `--trace` shows the same moves arriving many times. Those
-answers share their memory, and only the moves that are news take time.
+devices. Twenty devices take about a second for `wait 40h`. A device goes on asking while its
+answers are on their way, so with a long delay `--trace` shows the same moves arriving many times.
+Those answers share their memory, and only the moves that are news take time.
 
 A run prints `confirms` when a move is recorded, `now skips` when a node gets a move that it has to
 skip or a replay turns against one, and `now applies` when a skipped move takes effect after all.
@@ -187,8 +187,8 @@ all nodes have the same history and arrangement, with every confirmed move.
 Only tested:
 - The simulator that `run` uses, which is separate from the model. That includes whether it really
   saves each recorded, received or copied move, and does what a node asks in order.
-- Reading scripts.
+- Reading scripts, including that names with the same composed form are one name.
 - All printing, including the words of `disputes`, the marks in `show`, the counts for a copy or a
   restart, and which lines `where` and `history` pick.
 - What a copy does when a device is down, offline or about to crash.
-- Speed.
+- Speed. Memory is only measured by hand.
