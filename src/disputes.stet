@@ -111,7 +111,7 @@ pub spec fn are_in_name_order(items: [Item]) -> Bool {
   }
 }
 
-// Rule 11: no move is overruled in silence.
+// Rule 9: no move is overruled in silence.
 pub proof fn no_move_is_overruled_in_silence(known: History, at: Size) {
   require at < known.moves.size
   claim (any later in 0..known.moves.size { replaces(known.moves, known.outcomes, later, at) })
@@ -120,7 +120,7 @@ pub proof fn no_move_is_overruled_in_silence(known: History, at: Size) {
       and open_positions(known, known.moves[at].item).has(at))
 }
 
-// Rule 12: two nodes that know the same moves list the same disputes.
+// Rule 1: two nodes that know the same moves list the same disputes.
 pub proof fn same_moves_same_disputes(a: History, b: History, item: Item) {
   require every move in a.moves { b.moves.has(move) }
   require every move in b.moves { a.moves.has(move) }

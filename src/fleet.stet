@@ -135,10 +135,10 @@ pub fn Fleet.restart(edit self, id: NodeId) {
 pub fn Fleet.copy_device(edit self, from: NodeId, to: NodeId) {
   proved require from < @devices.size and to < @devices.size
 
-  // Rule 16: the copy has saved every move that its source had.
+  // Rule 12: the copy has saved every move that its source had.
   claim has_all_of(@devices[to], (old @devices)[from])
 
-  // Rule 17: each of its moves, stamp and all, is one that it or its source had before.
+  // Rule 12: each of its moves, stamp and all, is one that it or its source had before.
   claim every move in @devices[to].journal {
     (old @devices)[to].journal.has(move) or (old @devices)[from].journal.has(move)
   }
@@ -202,7 +202,7 @@ fn Fleet.ask(edit self, id: NodeId, in_reach: [NodeId]) {
   }
 }
 
-// Rule 9: one timer each is enough for two devices to get each other's moves, with no help from any
+// Rule 6: one timer each is enough for two devices to get each other's moves, with no help from any
 // other device, and whatever went wrong before.
 pub fn Fleet.meet(edit self, a: NodeId, b: NodeId) {
   proved require a < @devices.size and b < @devices.size
@@ -373,7 +373,7 @@ pub proof fn a_stamp_names_one_move(fleet: Fleet, a: Move, b: Move) {
   authors_rule_out_clashes(fleet, [a, b])
 }
 
-// Rule 5: a confirmed move is in its device's history, whatever has happened since.
+// Rule 3: a confirmed move is in its device's history, whatever has happened since.
 pub proof fn confirmed_moves_stay(fleet: Fleet, move: Move) {
   require fleet.confirmed.has(move)
   claim move.stamp.node < fleet.devices.size

@@ -32,7 +32,7 @@ Run is cli.Cli { script as "SCRIPT" }
 Generate is cli.Cli
 
 fn run(options: Run) -> u8 {
-  // Rule 10: nothing is played until the whole script has been read, and had no mistake.
+  // Rule 13: nothing is played until the whole script has been read, and had no mistake.
   claim before playback.play(_, _, _) { script.parse returned _ }
 
   bytes = io.reader_or_stdin(options.script?.path()).read_all() catch e {
