@@ -12,6 +12,10 @@ pub fn refused(message: Str) -> CommandResult {
   CommandResult { exit_code: 2, stderr: "movesync: {message}\n" }
 }
 
+pub fn lines_for(count: Size, line: fn(Int) -> Text) -> Text {
+  List.filled_by(count, number => line(number)).join("\n")
+}
+
 test "a script is read from a file, and nothing runs if it has a mistake" with scenarios {
   with_tool(() => {
     expect run_command("run quiet") == printed("0:00:00 ann has 0 moves, 0 skipped")
@@ -33,6 +37,17 @@ test "a generated script settles, and the same seed repeats a run" with scenario
     expect run_command("run --seed 5", input: input) == played
     expect run_command("run --seed 6", input: input) != played
     expect run_command("generate --nodes 0").exit_code == 2
+  })
+}
+
+test "a generated script with no moves still settles and shows a device" with scenarios {
+  with_tool(() => {
+    expect run_command("generate --nodes 2 --moves 0") == printed("""
+      nodes device1 device2
+      network loss 25% repeat 20% delay 40s
+      settle
+      show device1
+      """)
   })
 }
 

@@ -1,6 +1,6 @@
 // How devices get the moves that they missed, and what a trace shows of that.
 import server/scenarios { run_command }
-import ../main { printed, with_tool }
+import ../main { lines_for, printed, with_tool }
 
 test "a moment of signal is enough to catch up, while other devices are down" with scenarios {
   input = """
@@ -166,10 +166,6 @@ test "a move is passed on while an earlier one by its device is out of reach" wi
 
 fn twenty_nodes() -> Text { "nodes {List.filled_by(20, id => "d{id}").join(" ")}" }
 
-fn lines_for(count: Size, line: fn(Int) -> Text) -> Text {
-  List.filled_by(count, number => line(number)).join("\n")
-}
-
 test "a move that twenty devices miss through a quiet wait arrives in the end" with scenarios {
   // test/large.sh has this with a wait of 40 hours.
   input = """
@@ -238,6 +234,70 @@ test "a trace shows repeated and lost messages" with scenarios {
       0:00:00 delivered: 1 move from ann to bob
       0:00:10 lost: a summary from ann to bob
       0:00:10 lost: a summary from bob to ann
+      """)
+  })
+}
+
+test "a trace shows one answer with the moves past a gap, and then none" with scenarios {
+  input = """
+    nodes ann bob cy
+    offline cy
+    offline ann
+    move ann vase into tray
+    online ann
+    move ann cup into tray
+    move ann urn into tray
+    wait 1s
+    offline ann
+    online cy
+    wait 19s
+    history cy
+    """
+  with_tool(() => {
+    expect run_command("run --trace", input: input) == printed("""
+      0:00:00 ann confirms 1@ann vase into tray
+      0:00:00 lost: 1 move from ann to bob
+      0:00:00 lost: 1 move from ann to cy
+      0:00:00 ann confirms 2@ann cup into tray
+      0:00:00 ann confirms 3@ann urn into tray
+      0:00:00 delivered: 1 move from ann to bob
+      0:00:00 lost: 1 move from ann to cy
+      0:00:00 delivered: 1 move from ann to bob
+      0:00:00 lost: 1 move from ann to cy
+      0:00:10 lost: a summary from ann to bob
+      0:00:10 lost: a summary from ann to cy
+      0:00:10 lost: a summary from bob to ann
+      0:00:10 delivered: a summary from bob to cy
+      0:00:10 lost: a summary from cy to ann
+      0:00:10 delivered: a summary from cy to bob
+      0:00:10 delivered: 2 moves from bob to cy
+      0:00:20 lost: a summary from ann to bob
+      0:00:20 lost: a summary from ann to cy
+      0:00:20 lost: a summary from bob to ann
+      0:00:20 delivered: a summary from bob to cy
+      0:00:20 lost: a summary from cy to ann
+      0:00:20 delivered: a summary from cy to bob
+      0:00:20 cy has 2 moves, 0 skipped
+        2@ann cup into tray
+        3@ann urn into tray
+      """)
+  })
+}
+
+test "no timer fires while settle waits for a message, and then each fires once" with scenarios {
+  input = """
+    nodes ann bob
+    network delay 1h
+    move ann vase into tray
+    settle
+    """
+  with_tool(() => {
+    expect run_command("run --trace --seed 7", input: input) == printed("""
+      0:00:00 ann confirms 1@ann vase into tray
+      0:50:23 delivered: 1 move from ann to bob
+      0:50:23 delivered: a summary from ann to bob
+      0:50:23 delivered: a summary from bob to ann
+      0:50:23 settled: all nodes agree on 1 move, 0 skipped
       """)
   })
 }

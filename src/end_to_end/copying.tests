@@ -1,6 +1,6 @@
 // Copying one device to another by cable.
 import server/scenarios { run_command }
-import ../main { printed, refused, with_tool }
+import ../main { lines_for, printed, refused, with_tool }
 
 test "after a handover by cable, the next move causes no dispute" with scenarios {
   input = """
@@ -250,6 +250,33 @@ test "a copy erases no move that its source lacks, and no stamp is used again" w
       0:00:01 ann has 1 move, 0 skipped
         1@ann vase into tray
       0:00:01 ann copies bob: 4 moves, 0 skipped, 1 dispute
+      """)
+  })
+}
+
+test "a copy, a restart and settling all write a thousand with a comma" with scenarios {
+  input = """
+    nodes a b
+    offline a
+    {lines_for(1000, n => "move a {n} into {n}")}
+    copy a to b
+    restart b
+    settle
+    history b 999
+    """
+  confirmations = lines_for(1000, n => {
+    "0:00:00 a confirms {n + 1}@a {n} into {n} (skipped: {n} would be inside itself)"
+  })
+
+  with_tool(() => {
+    expect run_command("run", input: input) == printed("""
+      {confirmations}
+      0:00:00 b copies a: 1,000 moves, 1,000 skipped, 1,000 disputes
+      0:00:00 b crashes
+      0:00:00 b restarts with 1,000 moves, 1,000 skipped, 1,000 disputes
+      0:00:00 settled: all nodes agree on 1,000 moves, 1,000 skipped
+      0:00:00 b has 1 move of 999, 1 skipped
+        1000@a 999 into 999 (skipped: 999 would be inside itself)
       """)
   })
 }

@@ -137,3 +137,68 @@ test "whatever came before, a restart gives the counts that show and disputes th
 fn words_after(phrase: Str, played: CommandResult) -> List<Text> {
   played.stdout.lines().filter_map(line => "{try line.cut_text(phrase).1}")
 }
+
+test "an answer is saved an author at a time, so a crash can leave out an older move"
+    with scenarios {
+  input = """
+    nodes ann bob cy
+    offline cy
+    move bob urn into crate
+    wait 1s
+    move ann vase into tray
+    move bob cup into crate
+    wait 1s
+    crash bob
+    online cy
+    crash cy after 4
+    wait 8s
+    restart cy
+    history cy
+    wait 10s
+    history cy
+    """
+  with_tool(() => {
+    expect run_command("run", input: input) == printed("""
+      0:00:00 bob confirms 1@bob urn into crate
+      0:00:01 ann confirms 2@ann vase into tray
+      0:00:01 bob confirms 2@bob cup into crate
+      0:00:02 bob crashes
+      0:00:10 cy crashes
+      0:00:10 cy restarts with 2 moves, 0 skipped, 0 disputes
+      0:00:10 cy has 2 moves, 0 skipped
+        1@bob urn into crate
+        2@bob cup into crate
+      0:00:20 cy has 3 moves, 0 skipped
+        1@bob urn into crate
+        2@ann vase into tray
+        2@bob cup into crate
+      """)
+  })
+}
+
+test "a lone device's timer takes no action, so it brings no crash nearer" with scenarios {
+  input = """
+    nodes ann
+    crash ann after 0
+    wait 1h
+    show ann
+    move ann vase into tray
+    restart ann
+    crash ann after 1
+    move ann cup into tray
+    settle
+    history ann cup
+    """
+  with_tool(() => {
+    expect run_command("run", input: input) == printed("""
+      1:00:00 ann has 0 moves, 0 skipped
+      1:00:00 ann crashes
+      1:00:00 ann restarts with 0 moves, 0 skipped, 0 disputes
+      1:00:00 ann crashes
+      1:00:00 ann restarts with 1 move, 0 skipped, 0 disputes
+      1:00:00 settled: all nodes agree on 1 move, 0 skipped
+      1:00:00 ann has 1 move of cup, 0 skipped
+        1@ann cup into tray
+      """)
+  })
+}

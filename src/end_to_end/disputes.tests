@@ -301,3 +301,26 @@ test "a skipped move settles nothing, so crossed moves need the container taken 
       """)
   })
 }
+
+test "open moves that tie are listed in the order that their devices were named" with scenarios {
+  input = """
+    nodes zoe ann
+    move ann vase into tray
+    move zoe vase into crate
+    settle
+    disputes ann
+    """
+  with_tool(() => {
+    expect run_command("run", input: input) == printed("""
+      0:00:00 ann confirms 1@ann vase into tray
+      0:00:00 zoe confirms 1@zoe vase into crate
+      0:00:00 zoe now disputes vase
+      0:00:00 ann now disputes vase
+      0:00:00 settled: all nodes agree on 2 moves, 0 skipped
+      0:00:00 ann has 1 dispute
+        vase, shown in tray
+          1@zoe vase into crate
+          1@ann vase into tray
+      """)
+  })
+}

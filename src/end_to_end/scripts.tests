@@ -116,3 +116,11 @@ test "a name with a soft hyphen is refused, and nothing is recorded" with scenar
       == refused("line 3: U+00AD looks like a space or like nothing: remove it, or type a space")
   })
 }
+
+test "a direction mark is a control character, and only the first mistake is named" with scenarios {
+  input = "nodes ann\nmove ann vase into tray\nmove ann va\u{200e}se out\nshow bob\n"
+  with_tool(() => {
+    expect run_command("run", input: input)
+      == refused("line 3: a word has a control character in it")
+  })
+}
