@@ -1,9 +1,8 @@
+import ./helpers { Who, inventory_of }
 import ./moves { Stamp }
 
-type Author = Int where 0 <= it < 3
-
 // A move, and who has it: the sender, the asker when it asked, and the asker now.
-data Spread { author: Author, serial: u8, sender_has: Bool, asker_had: Bool, asker_has: Bool }
+data Spread { author: Who, serial: u8, sender_has: Bool, asker_had: Bool, asker_has: Bool }
 
 fn moves_where(spreads: [Spread], is_wanted: fn(Spread) -> Bool) -> List<Move> {
   var found = List<Move>()
@@ -15,25 +14,22 @@ fn moves_where(spreads: [Spread], is_wanted: fn(Spread) -> Bool) -> List<Move> {
   found
 }
 
-fn holding(held: [Move]) -> Inventory {
-  var filed = Inventory.new()
-  filed.add_all(held)
-  filed
-}
-
 test "an answer counts the moves that were asked for, and gives those that are still missing" (
   spreads: List<Spread>,
 ) {
   held = moves_where(spreads, spread => spread.sender_has)
   had = moves_where(spreads, spread => spread.asker_had)
   arrived = moves_where(spreads, spread => spread.asker_has)
-  answer = Answer { held: Frozen.of(holding(held)), asked: Frozen.of(holding(had).holdings) }
+  answer = Answer {
+    held: Frozen.of(inventory_of(held)),
+    asked: Frozen.of(inventory_of(had).holdings),
+  }
 
   carried = held.filter(move => not had.has(move))
   expect answer.move_count() == carried.size
   expect answer.held.is_covered_by(answer.asked) == carried.is_empty()
 
   missing = carried.filter(move => not arrived.has(move))
-  given = answer.not_covered_by(holding(arrived).holdings)
+  given = answer.not_covered_by(inventory_of(arrived).holdings)
   expect given.size == missing.size and missing.all(move => given.has(move))
 }

@@ -1,4 +1,5 @@
 import ./arrangement { Place }
+import ./helpers { OneOfThreeThings, Who, merged_one_by_one }
 import ./holdings { Holdings }
 import ./moves { Move, NodeId, Stamp }
 
@@ -15,12 +16,6 @@ fn move_after(held: [Move], node: NodeId, item: Str, place: Place) -> Move {
   }
 }
 
-fn history_of(arrivals: [Move]) -> History {
-  var known = History.new()
-  for move in arrivals { known.merge([move]) }
-  known
-}
-
 fn open_on(known: History, item: Str) -> List<Move> {
   open_positions(known, item).map(at => known.moves[at])
 }
@@ -28,7 +23,7 @@ fn open_on(known: History, item: Str) -> List<Move> {
 test "two moves that are unaware of each other are a dispute, unless they name one place" {
   (first, second) = (each(some("tray"), none), each(some("tray"), some("crate"), none))
   made = [move_after([], 0, "vase", first), move_after([], 1, "vase", second)]
-  known = history_of(made)
+  known = merged_one_by_one(made)
   expect open_on(known, "vase") == made
   expect is_disputed(known, "vase") == (first != second)
   expect not is_disputed(known, "tray") and open_on(known, "tray").is_empty()
@@ -38,8 +33,8 @@ test "a move replaces just what its device had, and not what that had in turn" {
   first = move_after([], 0, "vase", "tray")
   second = move_after([first], 0, "vase", "crate")
   third = move_after([second], 1, "vase", "room")
-  expect open_on(history_of([first, third]), "vase") == [first, third]
-  expect open_on(history_of([first, third, second]), "vase") == [third]
+  expect open_on(merged_one_by_one([first, third]), "vase") == [first, third]
+  expect open_on(merged_one_by_one([first, third, second]), "vase") == [third]
 }
 
 test "a move replaces nothing while it's skipped" {
@@ -49,7 +44,7 @@ test "a move replaces nothing while it's skipped" {
   aside = move_after([shelved], 0, "urn", "room")
   contested = move_after([shelved, aside], 0, "crate", "tray")
 
-  var known = history_of([shelved, contested])
+  var known = merged_one_by_one([shelved, contested])
   expect open_on(known, "crate") == [contested] and disputed_items(known).is_empty()
 
   known.merge([packed])
@@ -59,9 +54,7 @@ test "a move replaces nothing while it's skipped" {
   expect open_on(known, "crate") == [contested] and disputed_items(known) == ["tray"]
 }
 
-type Who = Int where 0 <= it < 3
-type Thing = vase | tray | crate
-type Step = record(Who, Thing, into: Thing?) | hear(Who, which: List<u8>)
+type Step = record(Who, OneOfThreeThings, into: OneOfThreeThings?) | hear(Who, which: List<u8>)
 
 // A move, and a plain list of all that its device had.
 data Made { move: Move, had: List<Stamp> }
@@ -102,7 +95,7 @@ test "whichever moves each device hears of, its disputes are the model's" (steps
       }
 
       expect disputed_items(known) == disputed
-      expect history_of(known.moves.reversed()) == known
+      expect merged_one_by_one(known.moves.reversed()) == known
     }
   }
 }

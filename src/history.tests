@@ -1,11 +1,7 @@
+import ./helpers { OneOfFourThings, Thing, merged_one_by_one }
+
 fn move_at(counter: Int, node: Size, item: Str, place: Place) -> Move {
   Move { stamp: Stamp { counter, node }, serial: 0, item, place }  // A history ignores the serial.
-}
-
-fn merged_one_by_one(arrivals: [Move]) -> History {
-  var history = History.new()
-  for move in arrivals { history.merge([move]) }
-  history
 }
 
 test "the later move of an item wins, whichever arrives first" {
@@ -40,12 +36,11 @@ test "counters at the ends of their range keep their order" {
 }
 
 // With so few items, many moves make loops.
-type Thing = vase | tray | crate | room
-data Wish { thing: Thing, into: Thing? }
+data Wish { thing: OneOfFourThings, into: OneOfFourThings? }
 
 // The spec's rule with no undo: a move is skipped if its target is among all that it would carry.
 fn model_places(wishes: [Wish]) -> (List<Thing?>, List<Bool>) {
-  var places: List<Thing?> = [none, none, none, none], is_skipped = List<Bool>()
+  var places: List<Thing?> = List.filled(Thing.all.size, none), is_skipped = List<Bool>()
   for wish in wishes {
     var carried: List<Thing> = [wish.thing]
     for _ in Thing.all {

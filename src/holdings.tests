@@ -1,8 +1,9 @@
-type Author = Int where 0 <= it < 3
+import ./helpers { Who }
+
 type Serial = Int where 0 <= it < 10
 
 test "holdings have just what was added, in any order and with repeats" (
-  added: List<(Author, Serial)>,
+  added: List<(Who, Serial)>,
 ) {
   var holdings = Holdings.new()
   for (author, serial) in added { holdings.add(author, serial) }
@@ -23,7 +24,7 @@ test "a gap takes one entry however long it is, and none once it's filled" {
 }
 
 test "the spans that one has without another have just those serials, once each and in order" (
-  added: List<(Author, Serial, Bool)>,
+  added: List<(Who, Serial, Bool)>,
 ) {
   var ours = Holdings.new(), theirs = Holdings.new()
   for (author, serial, is_ours) in added {

@@ -1,6 +1,7 @@
+import ./helpers { Thing }
 import ./node { Node }
 
-fn history_of(wishes: [(Text, Place)]) -> History {
+fn recorded_by_ann(wishes: [(Text, Place)]) -> History {
   var ann = Node.start(0, 1, [])
   for (item, place) in wishes { _ = ann.record(item, place) }
   ann.history
@@ -9,7 +10,7 @@ fn history_of(wishes: [(Text, Place)]) -> History {
 expect time(0) == "0:00:00" and time(100 * 3600 + 61) == "100:01:01"
 
 test "a tree is indented and sorted, and a history marks what's skipped" {
-  known = history_of([
+  known = recorded_by_ann([
     ("vase", "tray"),
     ("tray", "room"),
     ("lamp", "room"),
@@ -23,7 +24,7 @@ test "a tree is indented and sorted, and a history marks what's skipped" {
 }
 
 test "disputes are listed by name, each with where it's shown and all its open moves" {
-  known = history_of([
+  known = recorded_by_ann([
     ("vase", "crate"),
     ("vase", "tray"),
     ("vase", "vase"),
@@ -41,12 +42,12 @@ test "disputes are listed by name, each with where it's shown and all its open m
     ],
   }
 
-  expect dispute_listing(history_of([]), ["ann"])
+  expect dispute_listing(recorded_by_ann([]), ["ann"])
     == Listing { heading: "has 0 disputes", lines: [] }
 }
 
 test "an item's history has just its own moves, and counts those that are skipped" {
-  known = history_of([("tray", "room"), ("vase", "tray"), ("tray", "vase"), ("bin", "bin")])
+  known = recorded_by_ann([("tray", "room"), ("vase", "tray"), ("tray", "vase"), ("bin", "bin")])
   expect item_listing(known, "tray", ["ann"]) == Listing {
     heading: "has 2 moves of tray, 1 skipped",
     lines: ["1@ann tray into room", "3@ann tray into vase (skipped: tray would be inside itself)"],
@@ -58,16 +59,14 @@ test "an item's history has just its own moves, and counts those that are skippe
 }
 
 test "a broken promise names the nodes and the move" {
-  move = history_of([("vase", "tray")]).moves[0]
+  move = recorded_by_ann([("vase", "tray")]).moves[0]
   expect violation(:lost_move(1, move), ["ann", "bob"])
     == "bob lacks the confirmed move 1@ann vase into tray"
   expect violation(:disagreement(0, 1), ["ann", "bob"]) == "ann and bob disagree after settling"
 }
 
-type Thing = vase | tray | crate | room | shelf
-
 test "a tree shows each item exactly once, below its container" (wishes: List<(Thing, Thing)>) {
-  known = history_of(wishes.map(((item, into)) => ("{item.name}", some("{into.name}"))))
+  known = recorded_by_ann(wishes.map(((item, into)) => ("{item.name}", some("{into.name}"))))
   lines = tree_lines(known).map(line => "{line.trim_suffix(" (disputed)")}")
   for thing in Thing.all {
     is_named = wishes.any(((item, into)) => item == thing or into == thing)
@@ -83,7 +82,7 @@ test "a tree shows each item exactly once, below its container" (wishes: List<(T
 }
 
 test "a tree marks just the items in dispute" (wishes: List<(Thing, Thing)>) {
-  known = history_of(wishes.map(((item, into)) => ("{item.name}", some("{into.name}"))))
+  known = recorded_by_ann(wishes.map(((item, into)) => ("{item.name}", some("{into.name}"))))
   marked = tree_lines(known).filter_map(line => "{try line.trim().strip_suffix(" (disputed)")}")
   expect marked.sorted() == disputed_items(known)
 }
@@ -91,7 +90,7 @@ test "a tree marks just the items in dispute" (wishes: List<(Thing, Thing)>) {
 test "an item's location is its line of the tree, below those of its containers" (
   wishes: List<(Thing, Thing)>,
 ) {
-  known = history_of(wishes.map(((item, into)) => ("{item.name}", some("{into.name}"))))
+  known = recorded_by_ann(wishes.map(((item, into)) => ("{item.name}", some("{into.name}"))))
   var path = List<Text>(), unnamed = Set.of(Thing.all.map(thing => "{thing.name}"))
   for line in tree_lines(known) {
     path.truncate((line.size - line.trim().size) / 2)

@@ -1,4 +1,5 @@
 import ./disputes { disputed_items, open_positions }
+import ./helpers { OneOfFourThings, Thing, Who }
 import ./inventory { Summary }
 import ./moves { Stamp }
 
@@ -207,12 +208,9 @@ test "a copy changes nothing if a device is down, and names the source if both a
   expect simulation.devices[1].journal.is_empty()
 }
 
-type Who = Int where 0 <= it < 3
-type Thing = vase | tray | crate | room
-
 type Step =
-  | put(Who, Thing, into: Thing)
-  | take_out(Who, Thing)
+  | put(Who, OneOfFourThings, into: OneOfFourThings)
+  | take_out(Who, OneOfFourThings)
   | wait(seconds: u8)
   | set_online(Who, Bool)
   | crash(Who)
