@@ -208,6 +208,12 @@ test "a copy changes nothing if a device is down, and names the source if both a
   expect simulation.devices[1].journal.is_empty()
 }
 
+fn on_bad_network(node_count: Size, seed: Int) -> Simulation {
+  var simulation = Simulation.new(node_count, seed)
+  simulation.set_conditions(Conditions { loss: 30, repeat: 30, max_delay: 60 })
+  simulation
+}
+
 type Step =
   | put(Who, OneOfFourThings, into: OneOfFourThings)
   | take_out(Who, OneOfFourThings)
@@ -251,8 +257,7 @@ test "whatever fails, no node shows a loop or loses a confirmed move, and all ag
   steps: List<Step>,
   seed: Int,
 ) {
-  var simulation = Simulation.new(3, seed)
-  simulation.set_conditions(Conditions { loss: 30, repeat: 30, max_delay: 60 })
+  var simulation = on_bad_network(3, seed)
   for step in steps {
     simulation.take_step(step)
     for id, device in simulation.devices {
@@ -274,8 +279,7 @@ test "whatever came before, a copy adds just the source's moves, and they outlas
   steps: List<Step>,
   seed: Int,
 ) {
-  var simulation = Simulation.new(3, seed)
-  simulation.set_conditions(Conditions { loss: 30, repeat: 30, max_delay: 60 })
+  var simulation = on_bad_network(3, seed)
   for step in steps { simulation.take_step(step) }
   for id in 0..3 {
     if simulation.devices[id].node is none { simulation.restart(id) }
@@ -349,8 +353,7 @@ test "whatever came before, devices that have caught up with each other send no 
   seed: Int,
 ) {
   // The moves that are made offline leave gaps, which last while their device is away.
-  var simulation = Simulation.new(4, seed)
-  simulation.set_conditions(Conditions { loss: 30, repeat: 30, max_delay: 60 })
+  var simulation = on_bad_network(4, seed)
   for step in steps { simulation.take_step(step) }
   for (id, is_online) in recorded {
     simulation.set_online(id, is_online)
@@ -370,8 +373,7 @@ test "whatever fails, a journal has just its node's moves, and a stamp names one
   steps: List<Step>,
   seed: Int,
 ) {
-  var simulation = Simulation.new(3, seed), named = Map<Stamp, Move>()
-  simulation.set_conditions(Conditions { loss: 30, repeat: 30, max_delay: 60 })
+  var simulation = on_bad_network(3, seed), named = Map<Stamp, Move>()
   for step in steps {
     journals = simulation.devices.map(device => device.journal)
     simulation.take_step(step)
@@ -408,33 +410,46 @@ fn skipped_stamps(history: History) -> Set<Stamp> {
   stamps
 }
 
-test "staff who follow the reports know just which moves their device skips" (
+// What the staff of one device believe that it skips and disputes.
+data Beliefs { skipped: Set<Stamp> = Set(), disputed: Set<Item> = Set() }
+
+fn Beliefs.read_from(known: History) -> Beliefs {
+  Beliefs { skipped: skipped_stamps(known), disputed: Set.of(disputed_items(known)) }
+}
+
+test "staff who follow the reports and warnings know just what their device skips and disputes" (
   steps: List<Step>,
   seed: Int,
 ) {
-  var simulation = Simulation.new(3, seed), told = List.filled(3, Set<Stamp>()), heard = 0
-  simulation.set_conditions(Conditions { loss: 30, repeat: 30, max_delay: 60 })
+  var simulation = on_bad_network(3, seed), told = List.filled(3, Beliefs {}), heard = 0
   for step in steps {
     simulation.take_step(step)
     for event in Watcher.events[heard..] {
       match event {
-        :confirmed(id, move, :skipped) | :rejudged(id, move, :skipped) =>
-          expect told[id].add(move.stamp)
-        :rejudged(id, move, :applied(_)) => expect told[id].swap_remove(move.stamp)
-        // A crash may have cut a report off, so they read the history.
-        :restarted(id, _) => told[id] = skipped_stamps(simulation.history_on(id))
+        :rejudged(id, move, :skipped) => expect told[id].skipped.add(move.stamp)
+        :rejudged(id, move, :applied(_)) => expect told[id].skipped.swap_remove(move.stamp)
+        :warned(id, item, true) => expect told[id].disputed.add(item)
+        :warned(id, item, false) => expect told[id].disputed.swap_remove(item)
+        // Their own move settles a dispute, or starts one if it's skipped.
+        :confirmed(id, move, :applied(_)) => told[id].disputed.swap_remove(move.item)
+        :confirmed(id, move, :skipped) => {
+          expect told[id].skipped.add(move.stamp)
+          told[id].disputed.add(move.item)
+        }
+        // A crash may have cut a report or a warning off, so they read the device.
+        :restarted(id, _) => told[id] = Beliefs.read_from(simulation.history_on(id))
         else => {}
       }
     }
 
-    // A copy makes no reports, so they read the history then too.
+    // A copy makes neither, so they read the device then too.
     if step is :cable(_, to) and simulation.history_of(to) is some(known) {
-      told[to] = skipped_stamps(known)
+      told[to] = Beliefs.read_from(known)
     }
 
     heard = Watcher.events.size
     for id, device in simulation.devices {
-      if device.node is some(running) { expect told[id] == skipped_stamps(running.history) }
+      if device.node is some(running) { expect told[id] == Beliefs.read_from(running.history) }
     }
   }
 }
@@ -454,42 +469,9 @@ test "a report follows the saves, and a restart doesn't make it again" {
     == if action_count == 3 { 1 } else { 0 }
 }
 
-test "staff who follow the warnings know just which items their device disputes" (
-  steps: List<Step>,
-  seed: Int,
-) {
-  var simulation = Simulation.new(3, seed), told = List.filled(3, Set<Item>()), heard = 0
-  simulation.set_conditions(Conditions { loss: 30, repeat: 30, max_delay: 60 })
-  for step in steps {
-    simulation.take_step(step)
-    for event in Watcher.events[heard..] {
-      match event {
-        :warned(id, item, true) => expect told[id].add(item)
-        :warned(id, item, false) => expect told[id].swap_remove(item)
-        // Their own move settles a dispute, or starts one if it's skipped.
-        :confirmed(id, move, :applied(_)) => told[id].swap_remove(move.item)
-        :confirmed(id, move, :skipped) => told[id].add(move.item)
-        :restarted(id, _) => told[id] = Set.of(disputed_items(simulation.history_on(id)))
-        else => {}
-      }
-    }
-
-    // A copy makes no warnings, so they ask for the disputes.
-    if step is :cable(_, to) and simulation.history_of(to) is some(known) {
-      told[to] = Set.of(disputed_items(known))
-    }
-
-    heard = Watcher.events.size
-    for id, device in simulation.devices {
-      if device.node is some(running) { expect told[id] == Set.of(disputed_items(running.history)) }
-    }
-  }
-}
-
 test "whatever fails, no move is overruled in silence" (steps: List<Step>, seed: Int) {
   // `had` has each move's device's journal, as it was just before that move.
-  var simulation = Simulation.new(3, seed), had = Map<Stamp, List<Move>>()
-  simulation.set_conditions(Conditions { loss: 30, repeat: 30, max_delay: 60 })
+  var simulation = on_bad_network(3, seed), had = Map<Stamp, List<Move>>()
   for step in steps {
     simulation.take_step(step)
     for id, device in simulation.devices {
