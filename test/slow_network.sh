@@ -1,12 +1,13 @@
 #!/bin/sh
 # Runs twenty devices on networks with long delays, through the built program, $PROGRAM.
 set -e
+. "$(dirname "$0")/helpers.sh"
 
-# Plays standard input under the conditions $1. It has to settle on $2 moves in under 10 seconds.
-settles_quickly() {
-  { echo "nodes $(seq -s ' ' -f 'd%g' 0 19)"; echo "network $1"; cat; echo settle; } > script
-  timeout 10 "$PROGRAM" run script > out || { echo "$2 moves with $1 failed, or took too long"; exit 1; }
-  grep -qF "settled: all nodes agree on $2 moves, 0 skipped" out
+# Makes standard input into a script for twenty devices under the conditions $1, which then settles.
+on_network() {
+  printf '%s\n' "$twenty_nodes" "network $1"
+  cat
+  echo settle
 }
 
 # The first $1 devices record $2 moves in all while offline, and then come back for two hours.
@@ -26,15 +27,20 @@ in_turn() {
   }'
 }
 
-backlog 1 50000 | settles_quickly 'delay 5m' 50,000
-in_turn 20 5000 | settles_quickly 'delay 30m' 5,000
+backlog 1 50000 | on_network 'delay 5m' |
+  play 'a backlog of 50,000 moves' 10 "$settled_on 50,000 moves, 0 skipped"
+in_turn 20 5000 | on_network 'delay 30m' |
+  play '5,000 moves in turn' 10 "$settled_on 5,000 moves, 0 skipped"
 
 # However late or often an answer comes, it mustn't cost time for the moves that aren't news.
 for delay in 5m 1h; do
   for faults in '' 'loss 25% repeat 50%'; do
     for authors in 1 20; do
-      backlog "$authors" 10000 | settles_quickly "delay $delay $faults" 10,000
-      in_turn "$authors" 1500 | settles_quickly "delay $delay $faults" 1,500
+      conditions="delay $delay $faults"
+      backlog "$authors" 10000 | on_network "$conditions" |
+        play "a backlog on $authors with $conditions" 10 "$settled_on 10,000 moves, 0 skipped"
+      in_turn "$authors" 1500 | on_network "$conditions" |
+        play "$authors in turn with $conditions" 10 "$settled_on 1,500 moves, 0 skipped"
     done
   done
 done
