@@ -1,6 +1,8 @@
 # Notes
 
 ## Rules that must always hold
+Comments in src/ cite these by number, as in "Rule 9".
+
 1. A device's arrangement, skips and disputes are what its moves give when they're made in timestamp
    order, whatever order they arrived in, and through any crash. So devices with the same moves show
    and list the same, and once all messages get through, every device does.

@@ -95,7 +95,7 @@ pub spec fn is_open_move_of(known: History, item: Item, at: Int) -> Bool {
     and is_open_until(known.moves, known.outcomes, at, known.moves.size)
 }
 
-// The ticket's rule: one of its open moves names a place other than where it's shown.
+// Rule 9: one of its open moves names a place other than where it's shown.
 pub spec fn in_dispute(known: History, item: Item) -> Bool {
   opaque
   any at in 0..known.moves.size {

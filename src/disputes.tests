@@ -59,7 +59,7 @@ type Step = record(Who, OneOfThreeThings, into: OneOfThreeThings?) | hear(Who, w
 // A move, and a plain list of all that its device had.
 data Made { move: Move, had: List<Stamp> }
 
-// The ticket's words, with no index and no undo.
+// Rule 8 as it's worded, with no index and no undo.
 fn model_open(known: History, made: [Made], item: Str) -> List<Move> {
   known.moves.filter(move => {
     move.item == item and not made.any(other => {

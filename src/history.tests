@@ -1,7 +1,9 @@
 import ./helpers { OneOfFourThings, Thing, merged_one_by_one }
 
+// A history uses serials to find which moves replace which. These moves have no holdings, so they
+// replace nothing, and can all have one serial.
 fn move_at(counter: Int, node: Size, item: Str, place: Place) -> Move {
-  Move { stamp: Stamp { counter, node }, serial: 0, item, place }  // A history ignores the serial.
+  Move { stamp: Stamp { counter, node }, serial: 0, item, place }
 }
 
 test "the later move of an item wins, whichever arrives first" {

@@ -25,13 +25,6 @@ pub data Move {
   holdings: Frozen<Holdings> = Frozen.of(Holdings.new()),
 }
 
-// Returns whether this move's device had the other move when recording it.
-pub fn Move.knew_of(self, other: Move) -> Bool {
-  claim result == had(self, other)
-
-  @holdings.has(other.stamp.node, other.serial)
-}
-
 // The terms that claims use.
 
 // The spec's order: "a counter with ties broken by node". Claims use this and not `is_before`, so
@@ -47,6 +40,7 @@ pub proof fn stamps_have_one_order(a: Stamp, b: Stamp, c: Stamp) {
   claim if a.is_before(b) and b.is_before(c) { a.is_before(c) }
 }
 
+// The move's device had the other move when recording it.
 pub spec fn had(move: Move, other: Move) -> Bool {
   move.holdings.covers(other.stamp.node, other.serial)
 }

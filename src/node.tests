@@ -7,6 +7,9 @@ fn saved(actions: [Action]) -> List<Move> {
 // Records a move, and returns it.
 fn Node.make(edit self, item: Str, place: Place) -> Move { saved(@record(item, place))[0] }
 
+// Returns whether this move's device had the other move when recording it.
+fn Move.knew_of(self, other: Move) -> Bool { @holdings.has(other.stamp.node, other.serial) }
+
 test "a move is saved, then confirmed, then sent to each peer" {
   var node = fresh_node(1)
   move = Move { stamp: Stamp { counter: 1, node: 1 }, serial: 0, item: "vase", place: "tray" }

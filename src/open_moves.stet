@@ -144,8 +144,7 @@ pub fn OpenMoves.pop(edit self, move: Move) {
 
 // The terms that claims use. A history's moves and outcomes are given apart.
 
-// The ticket's rule: the later move is of the same item, its device had the earlier, and it isn't
-// skipped now.
+// Rule 8: the later move is of the same item, its device had the earlier, and it isn't skipped now.
 pub spec fn replaces(moves: [Move], outcomes: [Outcome], later: Int, earlier: Int) -> Bool {
   0 <= earlier < later < min(moves.size, outcomes.size)
     and moves[later].item == moves[earlier].item

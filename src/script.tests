@@ -123,7 +123,7 @@ test "each word before a lone # is read as it's written, or the line is refused"
   expect parse("nodes ann\n{each("", gap)}{each("#", "#4", "##")}{rest}").commands.is_empty()
 }
 
-// The ticket's list.
+// The odd spaces that README.md lists, and three characters that have no width.
 const blank_codes = """
   00A0 1680 2000 2001 2002 2003 2004 2005 2006 2007 2008 2009 200A 200B 202F 205F 2060 3000 FEFF
   """
