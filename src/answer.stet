@@ -3,21 +3,28 @@
 // On a slow network, a device asks hundreds of times before the first answer arrives, so most
 // answers are long and bring no news. An answer therefore shares its sender's inventory, as it was
 // at the time, and its receiver copies out only what it still lacks.
-import ./inventory { Inventory, Summary, covers }
+import ./holdings { Holdings }
+import ./inventory { Inventory, covers }
 import ./moves { Move }
 
-pub data Answer { held: Frozen<Inventory>, asked: Frozen<Summary> }
+pub data Answer {
+  sender_had: Frozen<Inventory>,  // when it answered
+  asker_had: Frozen<Holdings>,    // when it asked
+}
 
-pub fn Answer.move_count(self) -> Int { @held.count_not_covered_by(@asked) }
+pub fn Answer.move_count(self) -> Int { @sender_had.count_missing_from(@asker_had) }
 
-pub fn Answer.not_covered_by(self, summary: Summary) -> List<Move> {
+// Returns the answer's moves, apart from those that have reached the asker since it asked.
+pub fn Answer.still_needed(self, asker_has: Holdings) -> List<Move> {
   claim every move: Move {
-    result.has(move) == (@has(move) and not covers(summary, move))
+    result.has(move) == (@has(move) and not covers(asker_has, move))
   }
 
-  var found = @held.not_covered_by(summary)
-  found.retain(move => not @asked.has(move.stamp.node, move.serial))
+  var found = @sender_had.missing_from(asker_has)
+  found.retain(move => not @asker_had.has(move.stamp.node, move.serial))
   found
 }
 
-pub spec fn Answer.has(self, move: Move) -> Bool { @held.has(move) and not covers(@asked, move) }
+pub spec fn Answer.has(self, move: Move) -> Bool {
+  @sender_had.has(move) and not covers(@asker_had, move)
+}

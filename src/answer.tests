@@ -21,15 +21,15 @@ test "an answer counts the moves that were asked for, and gives those that are s
   had = moves_where(spreads, spread => spread.asker_had)
   arrived = moves_where(spreads, spread => spread.asker_has)
   answer = Answer {
-    held: Frozen.of(inventory_of(held)),
-    asked: Frozen.of(inventory_of(had).holdings),
+    sender_had: Frozen.of(inventory_of(held)),
+    asker_had: Frozen.of(inventory_of(had).holdings),
   }
 
   carried = held.filter(move => not had.has(move))
   expect answer.move_count() == carried.size
-  expect answer.held.is_covered_by(answer.asked) == carried.is_empty()
+  expect answer.sender_had.is_covered_by(answer.asker_had) == carried.is_empty()
 
   missing = carried.filter(move => not arrived.has(move))
-  given = answer.not_covered_by(inventory_of(arrived).holdings)
+  given = answer.still_needed(inventory_of(arrived).holdings)
   expect given.size == missing.size and missing.all(move => given.has(move))
 }

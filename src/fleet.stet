@@ -9,7 +9,8 @@ part proofs/fleet
 
 import ./arrangement { Item, Place }
 import ./history { History }
-import ./inventory { Summary, covers, is_honest }
+import ./holdings { Holdings }
+import ./inventory { covers, is_honest }
 import ./moves { Move, NodeId, is_consistent }
 import ./network { Packet }
 import ./node { Action, Node, carries, saves_in }

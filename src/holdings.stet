@@ -1,5 +1,6 @@
 // Exactly which moves a node has, by author and serial. Every move carries a copy, so it has to
-// stay small and be cheap to copy, however many moves there are.
+// stay small and be cheap to copy, however many moves there are. A node also sends it to its peers
+// as a summary. It's exact even past a gap, or they would send the later moves again and again.
 import ./moves { NodeId }
 
 // The serials from `first` up to `end`, which is left out.

@@ -2,22 +2,20 @@
 import ./holdings { Holdings, Span, is_in }
 import ./moves { Move, NodeId, is_consistent }
 
-// What a node tells its peers that it has. It's exact, even past a gap, or they would send it the
-// later moves again and again.
-pub type Summary = Holdings
-
 const page_size = 64
 
-// The moves of one author, by serial. They may arrive in any order, so there can be gaps. Copies of
-// a run share its pages, so adding a move copies one page at most.
-type Run { pages: List<Frozen<Map<Size, Move>>> = [] }
+// The moves of one author, by serial. They may arrive in any order, so there can be gaps. Copies
+// share their pages, so adding a move copies one page at most.
+type AuthorMoves { pages: List<Frozen<Map<Size, Move>>> = [] }
   claim every page in @pages {
     every serial, move in page.value { move.serial == serial }
   }
 
-spec fn Run.find(self, serial: Size) -> Move? { (try @pages.get(serial / page_size)).get(serial) }
+spec fn AuthorMoves.find(self, serial: Size) -> Move? {
+  (try @pages.get(serial / page_size)).get(serial)
+}
 
-fn Run.add(edit self, move: Move) {
+fn AuthorMoves.add(edit self, move: Move) {
   claim @find(move.serial) == move
   claim every other: Size {
     other == move.serial or @find(other) == (old self).find(other)
@@ -28,7 +26,7 @@ fn Run.add(edit self, move: Move) {
   @pages[at].edit_value(page => { page[move.serial] = move })
 }
 
-fn Run.moves_in(self, spans: [Span]) -> List<Move> {
+fn AuthorMoves.moves_in(self, spans: [Span]) -> List<Move> {
   claim every serial: Size {
     if is_in(spans, serial) and @find(serial) is some(move) { result.has(move) }
   }
@@ -39,23 +37,29 @@ fn Run.moves_in(self, spans: [Span]) -> List<Move> {
   for span in spans {
     for serial in span.first..span.end {
       page = @pages[serial / page_size]
-      found.push(page.get(serial) else panic("a run has each move that's in the holdings"))
+      found.push(page.get(serial) else panic("each move in the holdings is filed"))
     }
   }
 
   found
 }
 
-pub type Inventory { runs: Map<NodeId, Frozen<Run>> = Map(), pub readonly holdings: Holdings }
-  claim every author, run in @runs {
+// Both fields cover the same moves. `by_author` has the moves themselves, for answers. `holdings`
+// only says which they are, so it's small enough to go in every summary and every new move, and
+// comparing it with a peer's takes no walk through the moves.
+pub type Inventory {
+  by_author: Map<NodeId, Frozen<AuthorMoves>> = Map(),
+  pub readonly holdings: Holdings,
+}
+  claim every author, filed in @by_author {
     every serial: Size {
-      if run.find(serial) is some(move) { move.stamp.node == author }
+      if filed.find(serial) is some(move) { move.stamp.node == author }
     }
   }
   claim every author: NodeId {
     every serial: Size {
       @holdings.covers(author, serial)
-        == (@runs.get(author) is some(run) and run.find(serial) is not none)
+        == (@by_author.get(author) is some(filed) and filed.find(serial) is not none)
     }
   }
 
@@ -68,8 +72,8 @@ pub fn Inventory.new() -> Inventory {
 pub spec fn Inventory.find(self, author: NodeId, serial: Size) -> Move? {
   claim if result is some(move) { move.stamp.node == author and move.serial == serial }
 
-  run = @runs.get(author) else return none
-  run.find(serial)
+  filed = @by_author.get(author) else return none
+  filed.find(serial)
 }
 
 pub spec fn Inventory.has(self, move: Move) -> Bool { @find(move.stamp.node, move.serial) == move }
@@ -92,7 +96,9 @@ pub fn Inventory.add(edit self, move: Move) {
     }
   }
 
-  @runs.get_or_insert_by(move.stamp.node, () => Frozen.of(Run {})).edit_value(run => run.add(move))
+  @by_author
+    .get_or_insert_by(move.stamp.node, () => Frozen.of(AuthorMoves {}))
+    .edit_value(filed => filed.add(move))
   @holdings.add(move.stamp.node, move.serial)
 }
 
@@ -118,68 +124,75 @@ pub fn Inventory.next_serial(self, author: NodeId) -> Size {
   @holdings.end_of(author)
 }
 
-// Returns every move that the summary doesn't cover. That includes those past a gap, so that they
+// Returns every move that's here and not in `other`. That includes those past a gap, so that they
 // spread even while their author is away.
-pub fn Inventory.not_covered_by(self, summary: Summary) -> List<Move> {
+pub fn Inventory.missing_from(self, other: Holdings) -> List<Move> {
   claim every author: NodeId {
     every serial: Size {
-      if @find(author, serial) is some(move) { covers(summary, move) or result.has(move) }
+      if @find(author, serial) is some(move) { covers(other, move) or result.has(move) }
     }
   }
 
-  claim every move in result { @has(move) and not covers(summary, move) }
+  claim every move in result { @has(move) and not covers(other, move) }
 
   var found = List<Move>()
-  for author, run in @runs {
-    found.append(run.moves_in(@holdings.without(summary, author)))
-  }
+  _ = @walk_missing_from(other, (filed, spans) => {
+    found.append(filed.moves_in(spans))
+    :go_on
+  })
 
   found
 }
 
-pub fn Inventory.count_not_covered_by(self, summary: Summary) -> Int {
+pub fn Inventory.count_missing_from(self, other: Holdings) -> Int {
   var count = 0
-  for author, _ in @runs {
-    count += @holdings.without(summary, author).sum(span => span.end - span.first)
-  }
+  _ = @walk_missing_from(other, (_, spans) => {
+    count += spans.sum(span => span.end - span.first)
+    :go_on
+  })
 
   count
 }
 
-pub fn Inventory.is_covered_by(self, summary: Summary) -> Bool {
+pub fn Inventory.is_covered_by(self, other: Holdings) -> Bool {
   claim if result {
-    every move: Move { not @has(move) or covers(summary, move) }
+    every move: Move { not @has(move) or covers(other, move) }
   }
 
-  @holdings == summary or @runs.all((author, _) => @holdings.without(summary, author).is_empty())
+  @holdings == other or @walk_missing_from(other, (_, _) => :stop) is not :stop
 }
 
-// The summary says that its sender has this move already.
-pub spec fn covers(summary: Summary, move: Move) -> Bool {
-  summary.covers(move.stamp.node, move.serial)
+type Walk = go_on | stop
+
+// Visits each author who has moves here that `other` lacks, with the serials of those moves, until
+// a visit says to stop. Authors come in the order that they were first filed, which is the order in
+// which an answer's moves are saved.
+inline fn Inventory.walk_missing_from(
+  self,
+  other: Holdings,
+  visit: fn(AuthorMoves, [Span]) -> Walk,
+) -> Walk {
+  for author, filed in @by_author {
+    spans = @holdings.without(other, author)
+    if not spans.is_empty() and visit(filed, spans) is :stop { return :stop }
+  }
+
+  :go_on
 }
+
+// The terms that claims use for holdings.
+
+pub spec fn covers(held: Holdings, move: Move) -> Bool { held.covers(move.stamp.node, move.serial) }
 
 pub spec fn has_serial(moves: [Move], author: NodeId, serial: Size) -> Bool {
   any move in moves { move.stamp.node == author and move.serial == serial }
 }
 
-// All that the summary covers is among these moves.
-pub spec fn is_honest(summary: Summary, moves: [Move]) -> Bool {
+// All that the holdings cover is among these moves.
+pub spec fn is_honest(held: Holdings, moves: [Move]) -> Bool {
   every author: NodeId {
     every serial: Size {
-      not summary.covers(author, serial) or has_serial(moves, author, serial)
+      not held.covers(author, serial) or has_serial(moves, author, serial)
     }
-  }
-}
-
-// The answer to one summary has every move that the asker lacks and the peer has.
-pub proof fn one_answer_catches_up(
-  asker: Inventory,
-  peer: Inventory,
-  author: NodeId,
-  serial: Size,
-) {
-  claim if peer.find(author, serial) is some(move) and asker.find(author, serial) is none {
-    peer.not_covered_by(asker.holdings).has(move)
   }
 }

@@ -7,12 +7,13 @@ import ./answer { Answer }
 import ./arrangement { Item, Place }
 import ./disputes { are_alike_for, are_in_name_order, in_dispute }
 import ./history { History, Outcome }
-import ./inventory { Inventory, Summary, covers, has_serial, is_honest }
+import ./holdings { Holdings }
+import ./inventory { Inventory, covers, has_serial, is_honest }
 import ./moves { Move, NodeId, Stamp, had, is_consistent, is_older }
 
 pub type Message =
   | moves(List<Move>)
-  | summary(Frozen<Summary>)  // asks for all that the sender lacks
+  | summary(Frozen<Holdings>)  // asks for all that the sender lacks
   | answer(Answer)
 
 pub type Action =
@@ -208,9 +209,11 @@ pub fn Node.receive(edit self, from: NodeId, message: Message) -> List<Action> {
 
   match message {
     :moves(arrivals) => @learn(arrivals)
-    :answer(answer) => @learn(answer.not_covered_by(@inventory.holdings))
+    :answer(answer) => @learn(answer.still_needed(@inventory.holdings))
     :summary(summary) if @inventory.is_covered_by(summary) => []
-    :summary(summary) => [:send(to: from, :answer(Answer { held: @inventory, asked: summary }))]
+    :summary(summary) => [
+      :send(to: from, :answer(Answer { sender_had: @inventory, asker_had: summary })),
+    ]
   }
 }
 
@@ -235,7 +238,7 @@ pub fn Node.copy_from(edit self, source: Node) -> List<Move> {
     @is_in_step() and every move in source.history.moves { @history.moves.has(move) }
   }
 
-  missing = source.inventory.not_covered_by(@inventory.holdings)
+  missing = source.inventory.missing_from(@inventory.holdings)
   prove if source.is_in_step() {
     every move in missing { source.history.moves.has(move) }
   }
@@ -281,7 +284,7 @@ pub spec fn Node.can_take(self, message: Message) -> Bool {
 }
 
 // One message to the asker, or none if there's nothing to send.
-pub spec fn is_answer(actions: [Action], asker: NodeId, summary: Summary, held: [Move]) -> Bool {
+pub spec fn is_answer(actions: [Action], asker: NodeId, summary: Holdings, held: [Move]) -> Bool {
   if actions.is_empty() {
     return every move in held { covers(summary, move) }
   }

@@ -97,7 +97,7 @@ test "a message's warnings come last, by name, and compare only its start with i
 }
 
 test "the timer asks every peer" {
-  question = Message.summary(Frozen.of(Summary.new()))
+  question = Message.summary(Frozen.of(Holdings.new()))
   expect fresh_node(1).on_timer() == [:send(to: 0, question), :send(to: 2, question)]
 
   alone = Node.start(0, 1, [])
@@ -112,7 +112,7 @@ test "a summary is answered with what its sender lacks, whoever made it" {
 
   [:send(0, question), _] = cy.on_timer() else panic("cy asks ann first")
   [:send(2, :answer(answer))] = ann.receive(2, question) else panic("ann only answers cy")
-  expect answer.not_covered_by(Summary.new()) == [made[1]] and answer.move_count() == 1
+  expect answer.still_needed(Holdings.new()) == [made[1]] and answer.move_count() == 1
 }
 
 test "a late answer brings what its receiver still lacks, and nothing from after it was sent" {

@@ -1,6 +1,6 @@
 import ./disputes { disputed_items, open_positions }
 import ./helpers { OneOfFourThings, Thing, Who }
-import ./inventory { Summary }
+import ./holdings { Holdings }
 import ./moves { Stamp }
 
 // Notes each confirmation, as a staff member would, and all else that happens.
@@ -363,7 +363,7 @@ fn moves_in(packet: Packet) -> List<Move> {
   match packet.message {
     :moves(carried) => carried
     :summary(_) => []
-    :answer(answer) => answer.not_covered_by(Summary.new())
+    :answer(answer) => answer.still_needed(Holdings.new())
   }
 }
 

@@ -76,7 +76,7 @@ proof fn is_sent_truthfully(
 }
 
 // The asker has a move with that author and serial, and no other move can have them.
-proof fn covered_means_held(fleet: Fleet, asker: NodeId, summary: Summary, move: Move) {
+proof fn covered_means_held(fleet: Fleet, asker: NodeId, summary: Holdings, move: Move) {
   require asker < fleet.devices.size, is_honest(summary, fleet.devices[asker].journal)
   require author_has(fleet.devices, move), covers(summary, move)
   claim fleet.devices[asker].journal.has(move)
