@@ -1,5 +1,6 @@
 // The moves that a node knows, in timestamp order, and the arrangement that they give.
 import ./arrangement { Arrangement, Item, Layout, Place, is_within, moved }
+import ./counts { MoveCounts }
 import ./moves { Move, Stamp, is_older }
 import ./open_moves { OpenMoves }
 
@@ -40,7 +41,9 @@ pub fn History.count_before(self, stamp: Stamp) -> Size {
   @moves.partition_point(move => move.stamp.is_before(stamp))
 }
 
-pub fn History.skipped_count(self) -> Size { @outcomes.count(outcome => outcome is :skipped) }
+pub fn History.move_counts(self) -> MoveCounts {
+  MoveCounts { total: @moves.size, skipped: @outcomes.count(outcome => outcome is :skipped) }
+}
 
 // Adds a move that's later than all the others, so nothing has to be undone.
 pub fn History.append(edit self, take move: Move) {

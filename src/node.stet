@@ -5,6 +5,7 @@ part proofs/node
 
 import ./answer { Answer }
 import ./arrangement { Item, Place }
+import ./counts { Counts }
 import ./disputes { are_alike_for, are_in_name_order, in_dispute }
 import ./history { History, Outcome }
 import ./holdings { Holdings }
@@ -253,6 +254,10 @@ pub fn Node.copy_from(edit self, source: Node) -> List<Move> {
   }
 
   saves_in(@receive(source.id, :moves(missing)))
+}
+
+pub fn Node.counts(self) -> Counts {
+  Counts { moves: @history.move_counts(), disputes: @disputed.size }
 }
 
 pub fn saves_in(actions: [Action]) -> List<Move> {

@@ -31,12 +31,14 @@ fn obey(edit world: Simulation, command: Command, names: [Text]) {
     :crash(id) => world.crash(id)
     :crash_after(id, action_count) => world.crash_after(id, action_count)
     :restart(id) => world.restart(id)
-    :copy_device(from, to) => copy_device(edit world, from, to, names)
+    :copy_device(from, to) => if world.copy_device(from, to) is :down(id) {
+      print_down(world.now, names[id])
+    }
     :wait(seconds) => world.wait(seconds)
     :settle => {
       world.settle()
       agreed = world.history_of(0) else panic("settle restarts every device")
-      print_at(world.now, "settled: all nodes agree on {report.totals(agreed)}")
+      print_at(world.now, report.settled(agreed))
     }
     :show(id) => print_listing(world, id, names[id], known => report.tree_listing(known))
     :history(id) =>
@@ -48,11 +50,6 @@ fn obey(edit world: Simulation, command: Command, names: [Text]) {
     :disputes(id) =>
       print_listing(world, id, names[id], known => report.dispute_listing(known, names))
   }
-}
-
-fn copy_device(edit world: Simulation, from: NodeId, to: NodeId, names: [Text]) {
-  if world.copy_device(from, to) is :down(id) { return print_down(world.now, names[id]) }
-  print_listing(world, to, names[to], known => report.copy_listing(known, names[from]))
 }
 
 fn print_listing(world: Simulation, id: NodeId, name: Str, listing_of: fn(History) -> Listing) {

@@ -2,7 +2,7 @@
 // name, by its id.
 import ./arrangement { Item, Place }
 import ./audit { Violation }
-import ./counts { Counts }
+import ./counts { Counts, MoveCounts }
 import ./disputes { disputed_items, is_disputed, open_positions }
 import ./history { History, Outcome }
 import ./moves { Move }
@@ -22,7 +22,9 @@ pub fn event(happened: Event, names: [Text]) -> Text {
     :warned(id, item, false) => "{names[id]} no longer disputes {item}"
     :not_recorded(id, item, place) => "{names[id]} is down, and can't record {wish(item, place)}"
     :crashed(id) => "{names[id]} crashes"
-    :restarted(id, counted) => "{names[id]} restarts with {all_totals(counted)}"
+    :restarted(id, counted) => "{names[id]} restarts with {moves_skips_and_disputes(counted)}"
+    :copied(from, to, counted) =>
+      "{names[to]} copies {names[from]}: {moves_skips_and_disputes(counted)}"
     :delivered(packet) => "delivered: {describe(packet, names)}"
     :lost(packet) => "lost: {describe(packet, names)}"
   }
@@ -35,27 +37,32 @@ pub fn violation(broken: Violation, names: [Text]) -> Text {
   }
 }
 
-pub fn totals(known: History) -> Text { move_totals(known.moves.size, known.skipped_count()) }
-
-fn all_totals(counted: Counts) -> Text {
-  "{move_totals(counted.moves, counted.skipped)}, {dispute_total(counted.disputes)}"
+pub fn settled(agreed: History) -> Text {
+  "settled: all nodes agree on {moves_and_skips(agreed.move_counts())}"
 }
 
-fn move_totals(count: Size, skipped: Size) -> Text {
-  "{count.with_noun("move", "moves")}, {skipped.with_commas()} skipped"
+// As in "3 moves, 1 skipped", or "3 moves of vase, 1 skipped".
+fn moves_and_skips(counted: MoveCounts, of_item: Item? = none) -> Text {
+  subject = if of_item is some(item) { " of {item}" } else { "" }
+  "{counted.total.with_noun("move", "moves")}{subject}, {counted.skipped.with_commas()} skipped"
 }
 
-fn dispute_total(count: Size) -> Text { count.with_noun("dispute", "disputes") }
+fn moves_skips_and_disputes(counted: Counts) -> Text {
+  "{moves_and_skips(counted.moves)}, {counted.disputes.with_noun("dispute", "disputes")}"
+}
 
 // What a device says when it's asked. The heading follows its name.
 pub data Listing { heading: Text, lines: List<Text> }
 
 pub fn tree_listing(known: History) -> Listing {
-  Listing { heading: "has {totals(known)}", lines: tree_lines(known) }
+  Listing { heading: "has {moves_and_skips(known.move_counts())}", lines: tree_lines(known) }
 }
 
 pub fn history_listing(known: History, names: [Text]) -> Listing {
-  Listing { heading: "has {totals(known)}", lines: history_lines(known, names) }
+  Listing {
+    heading: "has {moves_and_skips(known.move_counts())}",
+    lines: history_lines(known, names),
+  }
 }
 
 fn history_lines(known: History, names: [Text]) -> List<Text> {
@@ -70,8 +77,8 @@ pub fn item_listing(known: History, item: Item, names: [Text]) -> Listing {
     if known.outcomes[at] is :skipped { skipped += 1 }
   }
 
-  count = lines.size.with_noun("move", "moves")
-  Listing { heading: "has {count} of {item}, {skipped.with_commas()} skipped", lines }
+  counted = MoveCounts { total: lines.size, skipped }
+  Listing { heading: "has {moves_and_skips(counted, of_item: item)}", lines }
 }
 
 // Gives the lines of the tree for an item and the containers around it.
@@ -106,12 +113,7 @@ pub fn dispute_listing(known: History, names: [Text]) -> Listing {
     }
   }
 
-  Listing { heading: "has {dispute_total(items.size)}", lines }
-}
-
-// Says what a device has, now that it has copied the source.
-pub fn copy_listing(known: History, source: Str) -> Listing {
-  Listing { heading: "copies {source}: {all_totals(Counts.of(known))}", lines: [] }
+  Listing { heading: "has {items.size.with_noun("dispute", "disputes")}", lines }
 }
 
 // Lists every item that a move names, indented below its container, and in order of name.

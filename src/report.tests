@@ -18,7 +18,7 @@ test "a tree is indented and sorted, and a history marks what's skipped" {
     ("bin", none),
   ])
   expect tree_lines(known) == ["bin", "room (disputed)", "  lamp", "  tray", "    vase"]
-  expect totals(known) == "5 moves, 1 skipped"
+  expect tree_listing(known).heading == "has 5 moves, 1 skipped"
   expect history_lines(known, ["ann"])[3..]
     == ["4@ann room into vase (skipped: room would be inside itself)", "5@ann bin out"]
 }

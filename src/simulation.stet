@@ -17,6 +17,7 @@ pub type Event =
   | not_recorded(NodeId, Item, Place)  // The device was down.
   | crashed(NodeId)
   | restarted(NodeId, Counts)
+  | copied(from: NodeId, to: NodeId, Counts)
   | delivered(Packet)
   | lost(Packet)
 
@@ -74,7 +75,7 @@ pub fn Simulation.crash_after(edit self, id: NodeId, action_count: Size) {
 pub fn Simulation.restart(edit self, id: NodeId) {
   @crash(id)
   started = Node.start(id, @devices.size, @devices[id].journal)
-  Watcher.see(@now, :restarted(id, Counts.of(started.history)))
+  Watcher.see(@now, :restarted(id, started.counts()))
   audit.check_kept(id, started.history, @devices[id].confirmed)
   @devices[id].node = started
 }
@@ -90,6 +91,7 @@ pub fn Simulation.copy_device(edit self, from: NodeId, to: NodeId) -> CopyOutcom
     original = source.node else return :down(from)
     edit running = target.node else return :down(to)
     target.journal.append(running.copy_from(original))
+    Watcher.see(@now, :copied(from, to, running.counts()))
     :copied
   })
 }

@@ -1,3 +1,4 @@
+import ./counts { MoveCounts }
 import ./disputes { disputed_items, open_positions }
 import ./helpers { OneOfFourThings, Thing, Who }
 import ./holdings { Holdings }
@@ -285,8 +286,8 @@ test "a device that's down records nothing" {
 test "a restart crashes a running device first" {
   var simulation = Simulation.new(1, 1)
   simulation.restart(0)
-  expect Watcher.events
-    == [:crashed(0), :restarted(0, Counts { moves: 0, skipped: 0, disputes: 0 })]
+  counted = Counts { moves: MoveCounts { total: 0, skipped: 0 }, disputes: 0 }
+  expect Watcher.events == [:crashed(0), :restarted(0, counted)]
 }
 
 test "a crash, a restart and settling each cancel a crash that's still to come" {
@@ -383,7 +384,8 @@ test "a copy needs no signal, and neither counts toward a crash nor cancels it" 
   expect simulation.history_on(1) == simulation.history_on(0)
   expect simulation.devices.map(device => device.is_online) == [source_is_online, target_is_online]
   expect simulation.devices.all(device => device.actions_before_crash == 0)
-  expect simulation.now == 0 and Watcher.events.size == heard
+  counted = Counts { moves: MoveCounts { total: 1, skipped: 1 }, disputes: 1 }
+  expect simulation.now == 0 and Watcher.events[heard..] == [:copied(from: 0, to: 1, counted)]
   expect simulation.network.take_due(Int.max_value()) is none
 }
 
@@ -459,15 +461,11 @@ test "staff who follow the reports and warnings know just what their device skip
           expect told[id].skipped.add(move.stamp)
           told[id].disputed.add(move.item)
         }
-        // A crash may have cut a report or a warning off, so they read the device.
-        :restarted(id, _) => told[id] = Beliefs.read_from(simulation.history_on(id))
+        // A crash may have cut a report or a warning off, and a copy makes none.
+        :restarted(id, _) | :copied(_, id, _) =>
+          told[id] = Beliefs.read_from(simulation.history_on(id))
         else => {}
       }
-    }
-
-    // A copy makes neither, so they read the device then too.
-    if step is :cable(_, to) and simulation.history_of(to) is some(known) {
-      told[to] = Beliefs.read_from(known)
     }
 
     heard = Watcher.events.size
