@@ -47,10 +47,10 @@ test "a move replaces nothing while it's skipped" {
   var known = merged_one_by_one([shelved, contested])
   expect open_on(known, "crate") == [contested] and disputed_items(known).is_empty()
 
-  known.merge([packed])
+  _ = known.merge([packed])
   expect open_on(known, "crate") == [shelved, contested] and disputed_items(known) == ["crate"]
 
-  known.merge([unpacked])
+  _ = known.merge([unpacked])
   expect open_on(known, "crate") == [contested] and disputed_items(known) == ["tray"]
 }
 
@@ -82,7 +82,7 @@ test "whichever moves each device hears of, its disputes are the model's" (steps
         devices[who].append(move)
       }
       :hear(who, which) => if not made.is_empty() {
-        devices[who].merge(which.map(choice => made[Int(choice) % made.size].move))
+        _ = devices[who].merge(which.map(choice => made[Int(choice) % made.size].move))
       }
     }
 

@@ -13,7 +13,7 @@ import ./holdings { Holdings }
 import ./inventory { covers, is_honest }
 import ./moves { Move, NodeId, is_consistent }
 import ./network { Packet }
-import ./node { Action, Node, carries, saves_in }
+import ./node { Action, Node, carries }
 
 pub data Device { node: Node, journal: List<Move> }
 
@@ -279,6 +279,12 @@ fn Fleet.carry_out(edit self, id: NodeId, take next: Node, actions: [Action], cr
   prove every move in confirmations_in(done) { move.stamp.node == id and done.has(:save(move)) }
   @confirmed.append(confirmations_in(done))
   @sent.append(packets)
+}
+
+fn saves_in(actions: [Action]) -> List<Move> {
+  claim every move: Move { result.has(move) == actions.has(:save(move)) }
+
+  actions.filter_map(action => if action is :save(move) { move } else { none })
 }
 
 fn confirmations_in(actions: [Action]) -> List<Move> {

@@ -19,6 +19,6 @@ pub fn inventory_of(held: [Move]) -> Inventory {
 
 pub fn merged_one_by_one(arrivals: [Move]) -> History {
   var known = History.new()
-  for move in arrivals { known.merge([move]) }
+  for move in arrivals { _ = known.merge([move]) }
   known
 }

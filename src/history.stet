@@ -1,4 +1,6 @@
 // The moves that a node knows, in timestamp order, and the arrangement that they give.
+part proofs/history
+
 import ./arrangement { Arrangement, Item, Layout, Place, is_within, moved }
 import ./counts { MoveCounts }
 import ./moves { Move, Stamp, is_older }
@@ -25,6 +27,18 @@ pub fn History.new() -> History {
   claim result.moves.is_empty()
 
   History { moves: [], outcomes: [], arrangement: Arrangement.new(), open: OpenMoves.new() }
+}
+
+// The moves may be in any order.
+pub fn History.of(saved: [Move]) -> History {
+  claim every move in result.moves { saved.has(move) }
+  claim every wanted in saved {
+    any move in result.moves { move.stamp == wanted.stamp }
+  }
+
+  var known = History.new()
+  known.replay(saved)
+  known
 }
 
 pub fn History.has(self, stamp: Stamp) -> Bool {
@@ -72,9 +86,15 @@ pub fn History.append(edit self, take move: Move) {
   @moves.push(move)
 }
 
+// What a merge changed.
+pub data Merged {
+  fresh: List<Move> = [],     // the arrivals that were new, in the order that they came
+  rejudged: List<Size> = [],  // the positions of the moves that are newly or no longer skipped
+}
+
 // Undoes every move that's later than the oldest arrival, and replays those along with the
 // arrivals, which may be in any order. A batch costs one replay, however many moves it has.
-pub fn History.merge(edit self, arrivals: [Move]) {
+pub fn History.merge(edit self, arrivals: [Move]) -> Merged {
   // No move is lost or made up, and each arrival is remembered, even if it's skipped.
   claim every move in old @moves { @moves.has(move) }
   claim every move in @moves { (old @moves).has(move) or arrivals.has(move) }
@@ -92,10 +112,54 @@ pub fn History.merge(edit self, arrivals: [Move]) {
   // Repeats change nothing.
   claim if arrivals.all(move => (old self).has(move.stamp)) { identical(self, old self) }
 
+  // The result says just what changed.
+  claim every move: Move {
+    result.fresh.has(move) == (arrivals.has(move) and not (old self).has(move.stamp))
+  }
+
+  claim every at: Size { result.rejudged.has(at) == is_rejudged(old self, self, at) }
+  claim are_rising(result.rejudged)
+
   fresh = arrivals.filter(move => not @has(move.stamp))
-  oldest = fresh.min_by(move => order(move))?.stamp else return
+  oldest = fresh.min_by(move => order(move))?.stamp else return Merged {}
+  first_replayed = @count_before(oldest)
+  was_skipped = @skipped_from(first_replayed)
   undone = @undo_back_to(oldest)
   @replay(undone + fresh)
+
+  prove every at: Size {
+    is_rejudged(old self, self, at) == (at >= first_replayed and differs(self, at, was_skipped))
+  } by {
+    only_replayed_are_rejudged(old self, self, first_replayed, was_skipped, at)
+  }
+
+  Merged { fresh, rejudged: @rejudged_from(first_replayed, was_skipped) }
+}
+
+fn History.skipped_from(self, first: Size) -> Set<Stamp> {
+  claim are_skipped_in(result, self, first, @moves.size)
+
+  var skipped = Set<Stamp>()
+  for at in first..@moves.size {
+    if @outcomes[at] is :skipped { _ = skipped.add(@moves[at].stamp) }
+  }
+
+  skipped
+}
+
+fn History.rejudged_from(self, first: Size, was_skipped: Set<Stamp>) -> List<Size> {
+  claim every at: Size {
+    result.has(at) == (at >= first and differs(self, at, was_skipped))
+  }
+
+  claim are_rising(result)
+
+  var positions = List<Size>()
+  for at in first..@moves.size {
+    if (@outcomes[at] is :skipped) != was_skipped.has(@moves[at].stamp) { positions.push(at) }
+  }
+
+  positions
 }
 
 // Returns the moves that it undid, oldest first.
@@ -126,9 +190,10 @@ fn History.replay(edit self, take pending: List<Move>) {
   }
 
   pending.sort_by(move => order(move))
-  for at, move in pending {
-    invariant every held in @moves { (old @moves).has(held) or pending[..at].has(held) }
-    invariant every wanted in pending[..at] {
+  spec sorted = pending
+  for at, move in take pending {
+    invariant every held in @moves { (old @moves).has(held) or sorted[..at].has(held) }
+    invariant every wanted in sorted[..at] {
       any held in @moves { held.stamp == wanted.stamp }
     }
 
@@ -164,10 +229,23 @@ pub spec fn History.skips(self, stamp: Stamp) -> Bool {
   any i in 0..@moves.size { @moves[i].stamp == stamp and @outcomes[i] is :skipped }
 }
 
+// The move at this position is skipped and wasn't before, or the other way around. One that's new
+// wasn't skipped before.
+pub spec fn is_rejudged(before: History, after: History, at: Int) -> Bool {
+  0 <= at < after.moves.size
+    and (after.outcomes[at] is :skipped) != before.skips(after.moves[at].stamp)
+}
+
 // Oldest first, with no stamp twice.
 pub spec fn in_order(moves: [Move]) -> Bool {
   every j in 0..moves.size {
     every i in 0..j { is_older(moves[i].stamp, moves[j].stamp) }
+  }
+}
+
+pub spec fn are_rising(positions: [Size]) -> Bool {
+  every j in 0..positions.size {
+    every i in 0..j { positions[i] < positions[j] }
   }
 }
 

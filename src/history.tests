@@ -25,7 +25,8 @@ test "a skipped move takes effect once an older move clears its way" {
   var history = merged_one_by_one([move_at(1, 0, "tray", "crate"), move_at(3, 0, "crate", "tray")])
   expect history.outcomes[1] is :skipped
 
-  history.merge([move_at(2, 1, "tray", "room")])
+  older = move_at(2, 1, "tray", "room")
+  expect history.merge([history.moves[0], older]) == Merged { fresh: [older], rejudged: [2] }
   expect history.outcomes[2] is :applied(_) and history.arrangement.place_of("crate") == "tray"
 }
 
@@ -75,7 +76,7 @@ test "any batches, in any order and with repeats, give what the model does" (
   var history = History.new(), arrived = List<Int>()
   for batch in batches {
     positions = batch.map(choice => Int(choice) % made.size)
-    history.merge(positions.map(at => made[at]))
+    _ = history.merge(positions.map(at => made[at]))
     arrived.extend(positions)
     arrived.sort()
     arrived.dedup()

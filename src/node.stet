@@ -6,11 +6,12 @@ part node_terms, proofs/node
 import ./answer { Answer }
 import ./arrangement { Item, Place }
 import ./counts { Counts }
-import ./disputes { are_alike_for, are_in_name_order, in_dispute }
-import ./history { History, Outcome }
+import ./disputes { in_dispute }
+import ./history { History, Merged, Outcome, is_rejudged }
 import ./holdings { Holdings }
 import ./inventory { Inventory, covers, has_serial, is_honest }
 import ./moves { Move, NodeId, Stamp, had, is_consistent, is_older }
+import ./news { News }
 
 pub type Message =
   | moves(List<Move>)
@@ -50,8 +51,8 @@ pub fn Node.start(id: NodeId, node_count: Size, journal: [Move]) -> Node {
 
   claim if is_consistent(journal) { result.is_in_step() }
 
-  var history = History.new(), inventory = Inventory.new()
-  history.merge(journal)
+  history = History.of(journal)
+  var inventory = Inventory.new()
   inventory.add_all(journal)
   disputed = Set.of(disputes.disputed_items(history))
   Node { id, node_count, history, inventory: Frozen.of(inventory), disputed }
@@ -205,14 +206,45 @@ pub fn Node.receive(edit self, from: NodeId, message: Message) -> List<Action> {
     identical(self, old self) and result.all(action => action is :send(_, _))
   }
 
-  match message {
+  news = match message {
     :moves(arrivals) => @learn(arrivals)
     :answer(answer) => @learn(answer.still_needed(@inventory.holdings))
-    :summary(summary) if @inventory.is_covered_by(summary) => []
-    :summary(summary) => [
-      :send(to: from, :answer(Answer { sender_had: @inventory, asker_had: summary })),
-    ]
+    :summary(summary) if @inventory.is_covered_by(summary) => return []
+    :summary(summary) =>
+      return [:send(to: from, :answer(Answer { sender_had: @inventory, asker_had: summary }))]
   }
+
+  news.actions(@history, @disputed)
+}
+
+// Takes in moves from other devices, however they came, and returns what that changed.
+fn Node.learn(edit self, arrivals: [Move]) -> News {
+  claim every move in old @history.moves { @history.moves.has(move) }
+  claim every move in @history.moves { (old @history.moves).has(move) or result.fresh.has(move) }
+  claim every move in result.fresh { arrivals.has(move) }
+  claim every arrival in arrivals {
+    any move in @history.moves { move.stamp == arrival.stamp }
+  }
+
+  claim if is_consistent(old @history.moves + arrivals) {
+    every arrival in arrivals { @history.moves.has(arrival) }
+  }
+
+  claim if (old self).is_in_step() and is_consistent(old @history.moves + arrivals) {
+    @is_in_step()
+  }
+
+  claim result.names_changes(old @history, @history) and result.is_in_order()
+
+  proof moves.consistent_parts(@history.moves, arrivals)
+  Merged { fresh, rejudged } = @history.merge(arrivals)
+  if fresh.is_empty() { return News {} }
+  @inventory.edit_value(held => held.add_all(fresh))
+
+  // A dispute can only begin or end if one of its item's moves is new, or is judged differently.
+  touched = fresh.map(move => move.item) + rejudged.map(at => @history.moves[at].item)
+  proof merging_spares_other_items(old @history, @history, touched)
+  News { fresh, rejudged, changed_disputes: disputes.refresh(edit @disputed, @history, touched) }
 }
 
 // Takes every move of another device, by cable, and tells the staff nothing. Returns the moves that
@@ -250,139 +282,11 @@ pub fn Node.copy_from(edit self, source: Node) -> List<Move> {
     moves.consistent_parts(@history.moves, source.history.moves)
   }
 
-  saves_in(@receive(source.id, :moves(missing)))
+  // The staff are given counts in place of reports and warnings, so the rest of the news is
+  // dropped.
+  @learn(missing).fresh
 }
 
 pub fn Node.counts(self) -> Counts {
   Counts { moves: @history.move_counts(), disputes: @disputed.size }
-}
-
-pub fn saves_in(actions: [Action]) -> List<Move> {
-  claim every move: Move { result.has(move) == actions.has(:save(move)) }
-
-  actions.filter_map(action => if action is :save(move) { move } else { none })
-}
-
-fn Node.learn(edit self, arrivals: [Move]) -> List<Action> {
-  claim every move in old @history.moves { @history.moves.has(move) }
-  claim every move in @history.moves {
-    (old @history.moves).has(move) or (arrivals.has(move) and result.has(:save(move)))
-  }
-
-  claim every arrival in arrivals {
-    any move in @history.moves { move.stamp == arrival.stamp }
-  }
-
-  claim if is_consistent(old @history.moves + arrivals) {
-    every arrival in arrivals { @history.moves.has(arrival) }
-  }
-
-  claim if (old self).is_in_step() and is_consistent(old @history.moves + arrivals) {
-    @is_in_step()
-  }
-
-  claim reports_changes(result, old @history, @history)
-  claim reports_come_last(result)
-  claim warns_of_changes(result, old @history, @history)
-  claim warnings_come_last(result)
-
-  fresh = arrivals.filter(move => not @history.has(move.stamp))
-  first_replayed = fresh.map(move => @history.count_before(move.stamp)).min() else return []
-  was_skipped = skipped_from(@history, first_replayed)
-  prove if is_consistent(@history.moves + arrivals) { is_consistent(@history.moves + fresh) }
-  remember(edit @history, edit @inventory, fresh)
-
-  prove every at in 0..@history.moves.size {
-    is_rejudged(old @history, @history, at)
-      == (at >= first_replayed and differs(@history, at, was_skipped))
-  } by {
-    only_replayed_are_rejudged(old @history, @history, first_replayed, was_skipped, at)
-  }
-
-  news = fresh.map(move => Action.save(move)) + reports(@history, first_replayed, was_skipped)
-
-  // A dispute can only begin or end if one of its item's moves is new, or is judged differently.
-  touched = items_in(news)
-  proof news_names_every_change(old @history, @history, news, touched)
-  changed = disputes.refresh(edit @disputed, @history, touched)
-  news + changed.map(item => Action.warn(item, is_disputed: @disputed.has(item)))
-}
-
-fn remember(edit history: History, edit inventory: Frozen<Inventory>, fresh: [Move]) {
-  claim every move in old history.moves { history.moves.has(move) }
-  claim every move in history.moves { (old history.moves).has(move) or fresh.has(move) }
-  claim every arrival in fresh {
-    any move in history.moves { move.stamp == arrival.stamp }
-  }
-
-  claim if is_consistent(old history.moves + fresh) {
-    every move in fresh { history.moves.has(move) }
-  }
-
-  claim if (old inventory).holds_just(old history.moves)
-      and is_consistent(old history.moves + fresh) {
-    inventory.holds_just(history.moves)
-  }
-
-  claim every i in 0..(old history.moves).size {
-    if every move in fresh { is_older((old history.moves)[i].stamp, move.stamp) } {
-      is_untouched(old history, history, i)
-    }
-  }
-
-  proof moves.consistent_parts(history.moves, fresh)
-  history.merge(fresh)
-  inventory.edit_value(held => held.add_all(fresh))
-}
-
-fn items_in(actions: [Action]) -> List<Item> {
-  claim has_items_in(result, actions)
-
-  actions.filter_map(action => {
-    if action is :save(move) | :report(move, _) { move.item } else { none }
-  })
-}
-
-fn skipped_from(history: History, first: Size) -> Set<Stamp> {
-  claim are_skipped_in(result, history, first, history.moves.size)
-
-  var skipped = Set<Stamp>()
-  for at in first..history.moves.size {
-    if history.outcomes[at] is :skipped { _ = skipped.add(history.moves[at].stamp) }
-  }
-
-  skipped
-}
-
-fn reports(history: History, first: Size, was_skipped: Set<Stamp>) -> List<Action> {
-  claim result.all(action => action is :report(_, _))
-  claim reports_come_last(result)
-  claim every at in first..history.moves.size {
-    if differs(history, at, was_skipped) {
-      result.has(:report(history.moves[at], history.outcomes[at]))
-    }
-  }
-
-  claim every action in result {
-    any at in first..history.moves.size {
-      action == :report(history.moves[at], history.outcomes[at])
-        and differs(history, at, was_skipped)
-    }
-  }
-
-  var actions = List<Action>()
-  for at in first..history.moves.size {
-    invariant every action in actions {
-      any done in first..at {
-        action == :report(history.moves[done], history.outcomes[done])
-          and differs(history, done, was_skipped)
-      }
-    }
-
-    move = history.moves[at]
-    outcome = history.outcomes[at]
-    if (outcome is :skipped) != was_skipped.has(move.stamp) { actions.push(:report(move, outcome)) }
-  }
-
-  actions
 }

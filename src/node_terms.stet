@@ -40,13 +40,6 @@ pub spec fn is_answer(actions: [Action], asker: NodeId, summary: Holdings, held:
     }
 }
 
-// The move at this position is skipped and wasn't before, or the other way around. One that's new
-// wasn't skipped before.
-pub spec fn is_rejudged(before: History, after: History, at: Int) -> Bool {
-  0 <= at < after.moves.size
-    and (after.outcomes[at] is :skipped) != before.skips(after.moves[at].stamp)
-}
-
 // Each move that's rejudged is reported, with its new outcome, and no other is.
 pub spec fn reports_changes(actions: [Action], before: History, after: History) -> Bool {
   (every at in 0..after.moves.size {
