@@ -151,6 +151,7 @@ pub fn Node.on_timer(self) -> List<Action> {
     peer == @id or any action in result { action is :send(to, _) and to == peer }
   }
 
+  // This is only for speed. A lone node would copy its holdings for nobody all through a long wait.
   if @node_count == 1 { return [] }
 
   // The messages share one summary, or a copy each would fill the memory of a large simulation.
