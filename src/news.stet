@@ -15,6 +15,7 @@ pub data News {
 // are the node's, with this news in them.
 pub fn News.actions(self, known: History, disputed: Set<Item>) -> List<Action> {
   claim every action in result { action is :save(_) | :report(_, _) | :warn(_, _) }
+  claim result.size == @fresh.size + @rejudged.size + @changed_disputes.size
   claim every move: Move { result.has(:save(move)) == @fresh.has(move) }
   claim every at in @rejudged {
     at < known.moves.size and result.has(:report(known.moves[at], known.outcomes[at]))

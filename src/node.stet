@@ -209,10 +209,26 @@ pub fn Node.receive(edit self, from: NodeId, message: Message) -> List<Action> {
 
   news = match message {
     :moves(arrivals) => @learn(arrivals)
-    :answer(answer) => @learn(answer.still_needed(@inventory.holdings))
+    :answer(answer) => {
+      needed = answer.still_needed(@inventory.holdings)
+      prove if @can_take(message) { is_consistent(@history.moves + needed) }
+      prove every move: Move {
+        if @can_take(message) and answer.has(move) { needed.has(move) or @history.moves.has(move) }
+      } by {
+        covered_is_known(self, move)
+      }
+
+      @learn(needed)
+    }
     :summary(summary) if @inventory.is_covered_by(summary) => return []
     :summary(summary) =>
       return [:send(to: from, :answer(Answer { sender_had: @inventory, asker_had: summary }))]
+  }
+
+  // Any fresh move shows that the message had news. Without this step the search is slow, and may
+  // fail on another machine.
+  prove if news.fresh.first() is some(move) {
+    carries(message, move) and (old self).is_news(message)
   }
 
   news.actions(@history, @disputed)
@@ -237,9 +253,23 @@ fn Node.learn(edit self, arrivals: [Move]) -> News {
 
   claim result.names_changes(old @history, @history) and result.is_in_order()
 
+  // Repeats change nothing.
+  claim every move in result.fresh {
+    every known in old @history.moves { known.stamp != move.stamp }
+  }
+
+  claim if result.fresh.is_empty() {
+    identical(self, old self) and result.rejudged.is_empty() and result.changed_disputes.is_empty()
+  }
+
   proof moves.consistent_parts(@history.moves, arrivals)
   Merged { fresh, rejudged } = @history.merge(arrivals)
   if fresh.is_empty() { return News {} }
+  prove if is_consistent(old @history.moves + arrivals) {
+    is_consistent(fresh) and every move in fresh { @history.moves.has(move) }
+  }
+
+  prove every move in @history.moves { (old @history.moves).has(move) or fresh.has(move) }
   @inventory.edit_value(held => held.add_all(fresh))
 
   // A dispute can only begin or end if one of its item's moves is new, or is judged differently.
@@ -278,9 +308,19 @@ pub fn Node.copy_from(edit self, source: Node) -> List<Move> {
       and source.is_in_step()
       and is_consistent(@history.moves + source.history.moves) {
     is_consistent(@history.moves + missing)
-      and every move in source.history.moves { missing.has(move) or @history.moves.has(move) }
   } by {
     moves.consistent_parts(@history.moves, source.history.moves)
+  }
+
+  prove every move in source.history.moves {
+    if @is_in_step()
+        and source.is_in_step()
+        and is_consistent(@history.moves + source.history.moves) {
+      missing.has(move) or @history.moves.has(move)
+    }
+  } by {
+    moves.consistent_parts(@history.moves, source.history.moves)
+    covered_is_known(self, move)
   }
 
   // The staff are given counts in place of reports and warnings, so the rest of the news is

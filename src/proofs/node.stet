@@ -1,5 +1,14 @@
-// Why a node can keep its disputes up to date by looking at just the items whose moves changed.
+// The lemmas behind a node's claims.
 part of node
+
+// Why catching up can leave out the moves that a node's holdings cover.
+proof fn covered_is_known(node: Node, move: Move) {
+  claim if node.is_in_step() and covers(node.inventory.holdings, move) {
+    any known in node.history.moves { known == move or moves.clash(known, move) }
+  }
+}
+
+// Why a node can keep its disputes up to date by looking at just the items whose moves changed.
 
 proof fn merging_spares_other_items(before: History, after: History, items: [Item]) {
   require every move in before.moves { after.moves.has(move) }
