@@ -1,24 +1,51 @@
 # movesync
 
-Museum staff record storage moves on handheld devices that may be offline for hours. This is the
-rules that each device follows to merge those moves, and a command that runs several devices on a
-simulated network, where messages are lost, delayed and repeated, and devices crash.
+Museum staff move objects into trays, trays into crates and crates into rooms. They record each move
+on a handheld device that may be offline for hours, so two people's moves can conflict. This project
+has the rules that the devices follow to merge their moves, so that they all end up showing each
+item in the same place, with no container inside itself.
 
-Each move has a timestamp such as `3@bob`: a counter, with ties broken by node. When an older move
-arrives, a node undoes the later ones, applies it and replays the rest. A move that would put a
-container inside itself is skipped, but remembered and judged afresh on every replay. A node saves
-a new move, confirms it and sends it to its peers. Every 10 seconds it also tells every peer what
-it has, and gets back what it lacks. So 10 seconds of good signal between two running devices gives
-each all the moves that the other had.
+The `movesync` command lets you try those rules. It plays a script of moves on several simulated
+devices, whose network can lose, delay and repeat messages, and whose power can fail.
 
 ## Running it
 
+In examples/crossed-moves.txt, two people put a tray and a crate inside each other:
+
+    # Two people put the same two containers inside each other, while one of them is offline.
+    nodes ann bob
+    network loss 20% repeat 20% delay 5s
+    move ann vase into tray
+    move ann crate into room
+    settle
+
+    offline bob
+    move ann tray into crate
+    move bob crate into tray
+    crash bob
+    wait 3h
+    restart bob
+    settle
+    show bob
+
+Build the command, and play that script:
+
     stet release -o out/movesync
     out/movesync run examples/crossed-moves.txt
-    out/movesync generate --nodes 5 --moves 200 | out/movesync run --seed 7 --trace
 
-In the first example, two people put a tray and a crate inside each other. It ends:
+It prints:
 
+    0:00:00 ann confirms 1@ann vase into tray
+    0:00:00 ann confirms 2@ann crate into room
+    0:00:03 settled: all nodes agree on 2 moves, 0 skipped
+    0:00:03 ann confirms 3@ann tray into crate
+    0:00:03 bob confirms 3@bob crate into tray
+    0:00:03 bob crashes
+    3:00:03 bob restarts with 3 moves, 0 skipped, 0 disputes
+    3:00:03 ann now skips 3@bob crate into tray
+    3:00:03 ann now disputes crate
+    3:00:03 bob now skips 3@bob crate into tray
+    3:00:03 bob now disputes crate
     3:00:03 settled: all nodes agree on 4 moves, 1 skipped
     3:00:03 bob has 4 moves, 1 skipped
       room
@@ -26,9 +53,27 @@ In the first example, two people put a tray and a crate inside each other. It en
           tray
             vase
 
+Each event begins with the simulated time. A device `confirms` a move once it has saved it, and
+gives it a timestamp such as `3@bob`. When the devices hear from each other, both skip bob's move,
+which has the later timestamp and would put the crate inside itself. They mark the crate as
+disputed, so that someone goes to see where it really is.
+
 `run` plays a script from a file or standard input. The same script and `--seed` give the same run,
 and `--trace` also prints each message. It exits with 1 if the nodes break a promise, and with 2 if
-the script has a mistake or can't be read. `generate` prints a random script.
+the script has a mistake or can't be read. `generate` prints a random script:
+
+    out/movesync generate --nodes 5 --moves 200 | out/movesync run --seed 7 --trace
+
+## How moves are merged
+
+The part of a device that follows the rules is called a *node*. A node saves a new move, confirms it
+and sends it to its peers. Every 10 seconds it also sends every peer a *summary* of what it has, and
+gets back what it lacks. So 10 seconds of good signal between two running devices gives each all the
+moves that the other had.
+
+A timestamp is a counter, with ties broken by node. When an older move arrives, a node undoes the
+later ones, applies it and replays the rest. A move that would put a container inside itself is
+skipped, but remembered and judged afresh on every replay.
 
 ## Scripts
 
@@ -75,6 +120,7 @@ Those answers share their memory, and only the moves that are news take time.
 
 A run prints `confirms` when a move is recorded, `now skips` when a node gets a move that it has to
 skip or a replay turns against one, and `now applies` when a skipped move takes effect after all.
+Those last two are called *reports*.
 
 ## Disputes
 
@@ -120,7 +166,19 @@ moves that ann lacks, it keeps them, and `copy bob to ann` then makes the two ma
 
 ## What's proved, and what isn't
 
-Proved, for one device's rules, which are called a *node* (src/node.stet and what it imports):
+These promises to staff are proved of the rules that the devices follow:
+- A move that was confirmed to you stays in your device's history, even through a crash.
+- Each item is in exactly one place, and no container is ever inside itself.
+- Once messages get through, every device shows the same arrangement and the same disputes.
+- No move is overruled in silence. Either its item is shown where it said, or the item was moved
+  again on a device that had that move, or the move is listed as part of a dispute.
+
+The simulator, the reading of scripts, all printing and the speed are only tested. The rest of this
+section gives the detail, and says what the proofs assume.
+
+### Proved of one node
+
+These are claims in src/node.stet and what it imports.
 - Timestamps are ordered by counter and then by node, so two different ones never tie.
 - A node's arrangement is what its moves give in that order. A move is skipped exactly when it
   would put a container inside itself, given the older moves that the node knows now.
@@ -143,8 +201,10 @@ Proved, for one device's rules, which are called a *node* (src/node.stet and wha
 - Each time that its timer fires, a node tells every one of its peers exactly which moves it has.
   An answer has none of those moves.
 
-Proved, for any number of nodes together, whatever messages are lost, delayed or repeated, and with
-a crash between any two actions (src/fleet.stet):
+### Proved of any number of nodes together
+
+These are claims in src/fleet.stet. They hold whatever messages are lost, delayed or repeated, and
+with a crash between any two actions.
 - A timestamp names one move for good, wherever it's held, saved, sent or confirmed.
 - A move is confirmed unless its device crashes first. It then stays in that device's history, with
   its item and its place, through any later crash.
@@ -160,20 +220,22 @@ a crash between any two actions (src/fleet.stet):
 - If ann had all of bob's moves before that copy, the two then have the same moves, show the same
   arrangement and skip the same moves.
 - Once messages get through, every device has every move that any device saved, and they all show
-  the same arrangement and skip the same moves. That holds whatever went wrong before. By the first
-  list, they then have the same disputes too.
+  the same arrangement and skip the same moves. That holds whatever went wrong before. Since they
+  have the same moves, they then have the same disputes too.
 
-Proved, for `run`: a script isn't played unless reading it found no mistake. Finding the mistakes is
-only tested.
+### Proved of `run`
 
-Where the proofs stop:
-- The first list is about what a node asks its device to do, and a crash can stop that partway. A
-  report or a warning that's cut off is never repeated, and a restart or a copy makes none.
+A script isn't played unless reading it found no mistake. Finding the mistakes is only tested.
+
+### Where the proofs stop
+
+- The proofs of one node are about what it asks its device to do, and a crash can stop that partway.
+  A report or a warning that's cut off is never repeated, and a restart or a copy makes none.
   `history` and `disputes` still list every skip and dispute.
-- The second list is proved of a model, which runs the real nodes but stands in for their devices
-  and the network. It assumes that a device does what its node asks, in order, that a disk saves
-  each move whole or not at all and never loses one, and that no message is altered or forged. It
-  also assumes that a copy by cable is never cut short.
+- The proofs of nodes together are about a model, which runs the real nodes but stands in for their
+  devices and the network. It assumes that a device does what its node asks, in order, that a disk
+  saves each move whole or not at all and never loses one, and that no message is altered or forged.
+  It also assumes that a copy by cable is never cut short.
 - The model has no clock, and its two devices take turns with nothing else happening meanwhile. That
   any 10 seconds of good signal are enough, whatever the other devices do, is only tested.
 - "Once messages get through" means that each device in turn asks each of its peers and gets the
@@ -181,14 +243,18 @@ Where the proofs stop:
   tested.
 - The claims are about calls that return. That no call panics or runs forever is only tested.
 
-Checked on every run: a restarted device has all the moves that it confirmed, and after `settle`
-all nodes have the same history and arrangement, with every confirmed move.
+### Checked on every run
 
-Only tested:
-- The simulator that `run` uses, which is separate from the model. That includes whether it really
-  saves each recorded, received or copied move, and does what a node asks in order.
-- Reading scripts, including that names with the same composed form are one name.
-- All printing, including the words of `disputes`, the marks in `show`, the counts for a copy or a
-  restart, and which lines `where` and `history` pick.
-- What a copy does when a device is down, offline or about to crash.
-- Speed. Memory is only measured by hand.
+The simulator checks that a restarted device has all the moves that it confirmed, and that after
+`settle` all nodes have the same history and arrangement, with every confirmed move.
+
+### Only tested
+
+- The simulator that `run` uses is separate from the model, and is only tested. That includes
+  whether it really saves each recorded, received or copied move, and does what a node asks in
+  order.
+- Reading scripts is only tested, including that names with the same composed form are one name.
+- All printing is only tested, including the words of `disputes`, the marks in `show`, the counts
+  for a copy or a restart, and which lines `where` and `history` pick.
+- What a copy does when a device is down, offline or about to crash is only tested.
+- Speed is only tested, and memory is only measured by hand.
