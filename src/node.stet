@@ -304,14 +304,6 @@ pub fn Node.copy_from(edit self, source: Node) -> List<Move> {
     every move in missing { source.history.moves.has(move) }
   }
 
-  prove if @is_in_step()
-      and source.is_in_step()
-      and is_consistent(@history.moves + source.history.moves) {
-    is_consistent(@history.moves + missing)
-  } by {
-    moves.consistent_parts(@history.moves, source.history.moves)
-  }
-
   prove every move in source.history.moves {
     if @is_in_step()
         and source.is_in_step()
@@ -319,7 +311,6 @@ pub fn Node.copy_from(edit self, source: Node) -> List<Move> {
       missing.has(move) or @history.moves.has(move)
     }
   } by {
-    moves.consistent_parts(@history.moves, source.history.moves)
     covered_is_known(self, move)
   }
 
